@@ -1,0 +1,14 @@
+# Notes
+
+## Open questions about the spec
+- **Is a step's own cost added when the maximum is taken?** We assume so. An item costs its step's cost plus its dearest input's, which is the time that it takes if inputs are made side by side.
+- **Which blocked steps are returned?** We assume only those in the target's way: the steps that make it, the steps that make their missing inputs, and so on.
+- **What if a cost doesn't fit in an Int?** Added costs can double with each step, so 63 steps are enough. We fail only if the target's own cheapest cost reaches the largest Int.
+
+## Rules that must always hold
+1. I can follow a derivation from top to bottom. Each step comes after all of its inputs, and it ends with my target.
+2. No item is ever derived from itself.
+3. The cost that I'm told is what the derivation costs. When costs are added, an input is charged every time it's used.
+4. No derivation is cheaper than the one that I'm given.
+5. Adding a step never raises a cost, or puts a target out of reach.
+6. I'm told that a target is blocked only if there's no way to make it, and what I'm told is missing really is.
