@@ -2,6 +2,9 @@
 
 pub module
 
+import ./internal/search
+import ./internal/trim
+
 // A cost can't be negative, since a loop of steps could then make an item cheaper without end.
 pub type Cost = Int where it >= 0
 
@@ -28,4 +31,32 @@ pub data Line<Item: Owned> {
 
   // For each of the step's inputs, the position of the earlier line that supplies it.
   sources: List<Size>,
+}
+
+// The lines can be carried out in order, and the last is the target's. An item has only one line,
+// however often it's used.
+pub data Derivation<Item: Owned> { cost: Cost, lines: List<Line<Item>> }
+
+// The target can be made, but its cheapest cost is cost_limit or more.
+pub data TooCostly {}
+
+TooCostly is Shown {
+  fn text(self) -> Text {
+    "the cheapest way to make the target costs {cost_limit} or more"
+  }
+}
+
+// Returns the cheapest derivation of the target, or none if it's out of reach. The items in `have`
+// cost nothing, and never run out.
+pub fn find<Item: Key + Copy + Owned>(
+  steps: [Step<Item>],
+  have: [Item],
+  target: Item,
+  measure: Measure,
+) -> Derivation<Item>? fails TooCostly {
+  found = search.run(steps, have, target, measure)
+  position = try found.positions.get(target)
+  cost = found.lines[position].cost
+  if cost == cost_limit { fail TooCostly {} }
+  Derivation { cost, lines: trim.needed_lines(found.lines, position) }
 }

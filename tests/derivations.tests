@@ -1,0 +1,114 @@
+import cheapest { Cost, Derivation, Line, Measure, Step, TooCostly, cost_limit }
+
+fn step(take inputs: List<Text>, output: Str, cost: Cost) -> Step<Text> {
+  Step { inputs, output, cost }
+}
+
+fn derive(steps: [Step<Text>], target: Text, measure: Measure) -> Derivation<Text> {
+  have: List<Text> = ["unused", "ore", "ore"]
+  cheapest.find(steps, have, target, measure) else panic("{target} is blocked")
+}
+
+fn steps_taken(derivation: Derivation<Text>) -> List<Size> {
+  derivation.lines.filter_map(line => line.step)
+}
+
+test "a derivation has just the lines that the target needs" {
+  steps = [
+    step(["bar", "ore"], "nail", 2),
+    step(["ore"], "dust", 1),
+    step(["ore"], "bar", 3),
+    step(["dust"], "bar", 4),
+  ]
+
+  expect derive(steps, "nail", :sum) == Derivation<Text> {
+    cost: 5,
+    lines: [
+      Line { item: "ore", cost: 0, step: none, sources: [] },
+      Line { item: "bar", cost: 3, step: 2, sources: [0] },
+      Line { item: "nail", cost: 5, step: 0, sources: [1, 0] },
+    ],
+  }
+}
+
+test "a target that's in hand costs nothing, and takes no step" {
+  derivation = derive([step([], "ore", 0)], "ore", each(Measure.all))
+  expect derivation.cost == 0
+  expect derivation.lines == [Line<Text> { item: "ore", cost: 0, step: none, sources: [] }]
+}
+
+test "a step with no inputs needs nothing in hand" {
+  derivation = derive([step([], "bar", 7)], "bar", each(Measure.all))
+  expect derivation.cost == 7 and derivation.lines.size == 1
+}
+
+test "an input that's named twice is charged twice when costs are added" {
+  steps = [step(["ore"], "bar", 10), step(["bar", "bar"], "blade", 1)]
+  expect derive(steps, "blade", :sum).cost == 21
+  expect derive(steps, "blade", :max).cost == 11
+}
+
+test "an input that two steps share is charged to both, but listed once" {
+  steps = [
+    step(["ore"], "bar", 10),
+    step(["bar"], "nut", 1),
+    step(["bar"], "bolt", 1),
+    step(["nut", "bolt"], "clamp", 1),
+  ]
+
+  expect derive(steps, "clamp", :sum).cost == 23
+  expect steps_taken(derive(steps, "clamp", :sum)) == [0, 1, 2, 3]
+}
+
+test "the two measures can choose different steps" {
+  steps = [
+    step([], "nut", 4),
+    step([], "bolt", 4),
+    step(["nut", "bolt"], "clamp", 1),
+    step(["ore"], "clamp", 7),
+  ]
+
+  expect steps_taken(derive(steps, "clamp", :sum)) == [3]
+  expect steps_taken(derive(steps, "clamp", :max)) == [0, 1, 2]
+}
+
+test "a loop of free steps isn't used to make an item from itself" {
+  steps = [
+    step(["bar"], "bar", 0),
+    step(["rod"], "bar", 0),
+    step(["bar"], "rod", 0),
+    step(["ore"], "bar", 5),
+  ]
+
+  expect steps_taken(derive(steps, "rod", each(Measure.all))) == [3, 2]
+}
+
+test "of two steps that tie, the one that's listed first wins" {
+  steps = [step(["bar"], "nail", 1), step(["ore"], "nail", 3), step(["ore"], "bar", 2)]
+  expect steps_taken(derive(steps, "nail", each(Measure.all))) == [2, 0]
+}
+
+// Each level needs two of the one below, so level n costs 2^n when costs are added.
+fn doubling(levels: Int) -> List<Step<Text>> {
+  var steps: List<Step<Text>> = [step([], "0", 1)]
+  for n in 0..levels { steps.push(step(["{n}", "{n}"], "{n + 1}", 0)) }
+  steps
+}
+
+test "a cost that's too large to count fails, and isn't mistaken for a blocked target" {
+  expect derive(doubling(200), "62", :sum).cost == 1 << 62
+  expect derive(doubling(200), each("63", "200"), :sum) fails TooCostly {}
+  expect derive(doubling(200), "200", :max).cost == 1
+}
+
+test "a cost just under the limit is exact" {
+  steps = [step([], "gem", cost_limit - 2), step(["gem"], "ring", 1), step(["gem"], "crown", 2)]
+  measure = each(Measure.all)
+  expect derive(steps, "ring", measure).cost == cost_limit - 1
+  expect derive(steps, "crown", measure) fails TooCostly {}
+}
+
+test "a way that's too costly doesn't hide a cheaper one" {
+  steps = doubling(62) + [step(["62", "62", "62"], "gem", cost_limit), step(["62"], "gem", 5)]
+  expect derive(steps, "gem", :sum).cost == (1 << 62) + 5
+}
