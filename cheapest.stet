@@ -2,6 +2,7 @@
 
 pub module
 
+import ./internal/blockage
 import ./internal/search
 import ./internal/trim
 
@@ -37,6 +38,21 @@ pub data Line<Item: Owned> {
 // however often it's used.
 pub data Derivation<Item: Owned> { cost: Cost, lines: List<Line<Item>> }
 
+// `step` is a position in the caller's list. `missing` has each of its inputs that can't be made.
+pub data BlockedStep<Item: Owned> { step: Size, missing: List<Item> }
+
+// Says what's in the way of a target.
+pub data Blockage<Item: Owned> {
+  // The steps that make the target, then those that make their missing inputs, and so on.
+  steps: List<BlockedStep<Item>>,
+
+  // The missing items that no step makes, which may be the target itself. There are none if the
+  // missing items only wait for each other.
+  dead_ends: List<Item>,
+}
+
+pub type Outcome<Item: Owned> = made(Derivation<Item>) | blocked(Blockage<Item>)
+
 // The target can be made, but its cheapest cost is cost_limit or more.
 pub data TooCostly {}
 
@@ -46,17 +62,19 @@ TooCostly is Shown {
   }
 }
 
-// Returns the cheapest derivation of the target, or none if it's out of reach. The items in `have`
+// Returns the cheapest derivation of the target, or what's missing to reach it. The items in `have`
 // cost nothing, and never run out.
 pub fn find<Item: Key + Copy + Owned>(
   steps: [Step<Item>],
   have: [Item],
   target: Item,
   measure: Measure,
-) -> Derivation<Item>? fails TooCostly {
+) -> Outcome<Item> fails TooCostly {
   found = search.run(steps, have, target, measure)
-  position = try found.positions.get(target)
+  position = found.positions.get(target)
+    else return :blocked(blockage.explain(steps, target, found.positions))
+
   cost = found.lines[position].cost
   if cost == cost_limit { fail TooCostly {} }
-  Derivation { cost, lines: trim.needed_lines(found.lines, position) }
+  :made(Derivation { cost, lines: trim.needed_lines(found.lines, position) })
 }

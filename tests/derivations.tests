@@ -6,7 +6,8 @@ fn step(take inputs: List<Text>, output: Str, cost: Cost) -> Step<Text> {
 
 fn derive(steps: [Step<Text>], target: Text, measure: Measure) -> Derivation<Text> {
   have: List<Text> = ["unused", "ore", "ore"]
-  cheapest.find(steps, have, target, measure) else panic("{target} is blocked")
+  :made(derivation) = cheapest.find(steps, have, target, measure) else panic("{target} is blocked")
+  derivation
 }
 
 fn steps_taken(derivation: Derivation<Text>) -> List<Size> {
