@@ -1,0 +1,64 @@
+// Runs the package on a million steps, in the shapes that would show a quadratic loop or a deep
+// recursion, and prints how long each takes.
+import cheapest { Measure, Step }
+import random
+
+const size = 1_000_000
+
+data WrongAnswer { shape: Text, answer: Text }
+
+fn check(shape: Str, steps: [Step<Int>], have: [Int], measure: Measure, expected: Str) {
+  start = Clock.monotonic()
+  answer = match cheapest.find(steps, have, size, measure) {
+    :made(derivation) => "costs {derivation.cost}"
+    :blocked(blockage) => "{blockage.steps.size} blocked, {blockage.dead_ends.size} dead ends"
+  }
+
+  Console.print("{shape}: {answer}, in {Clock.monotonic() - start}")
+  if answer != expected { fail WrongAnswer { shape, answer } }
+}
+
+// Each item needs two of the one before, and the steps are listed last to first.
+fn check_chain() {
+  steps = List.filled_by(size, n => Step<Int> {
+    inputs: [size - n - 1, size - n - 1],
+    output: size - n,
+    cost: 1,
+  })
+
+  check("a long chain", steps, [0], :max, "costs {size}")
+  check("a long chain with no start", steps, [], :max, "{size} blocked, 1 dead ends")
+}
+
+// One step needs every other item, and they're settled in the order that it names them.
+fn check_wide_step() {
+  var steps = List.filled_by(size, n => Step<Int> { inputs: [-1], output: n, cost: n })
+  steps.push(Step { inputs: List.filled_by(size, n => n), output: size, cost: 0 })
+  check("a wide step", steps, [-1], :sum, "costs {size * (size - 1) / 2}")
+  check("a wide step with no inputs made", steps[size..], [], :sum, "1 blocked, {size} dead ends")
+}
+
+// Inputs are numbered below their output, so one pass in order gives the costs to expect.
+fn check_tangle() {
+  var rng = random.new(1), steps = List<Step<Int>>(), costs: List<Int> = [0]
+  for place in 1..=size / 4 {
+    var least = Int.max_value()
+    for _ in 0..4 {
+      inputs = List.filled_by(3, _ => rng.below(place))
+      cost = rng.below(1_000)
+      least = min(least, cost + inputs.sum(input => costs[input]))
+      steps.push(Step { inputs: inputs.map(input => input * 4), output: place * 4, cost })
+    }
+
+    costs.push(least)
+  }
+
+  rng.shuffle(edit steps)
+  check("a random tangle", steps, [0], :sum, "costs {costs[size / 4]}")
+}
+
+fn main() {
+  check_chain()
+  check_wide_step()
+  check_tangle()
+}
