@@ -3,15 +3,21 @@
 // Each step waits for one input at a time. When it has them all, it offers to make its output, and
 // the cheapest offer is taken next. No step costs less than its inputs, so no later offer can
 // undercut one that was taken.
-import ../cheapest { Cost, Line, Measure, Step }
+import ../cheapest { Cost, Line, Measure, Step, cost_limit }
+import ../rules { cost_of_inputs, is_derivation }
+import ./lemmas { is_priced_to_limit }
 
-pub type Search<Item: Key + Copy + Owned> {
-  // The items that are settled, cheapest first. A cost of cost_limit stands for that much or more.
+// The items that are settled, cheapest first, and the position of each one's line. A cost of
+// cost_limit stands for that much or more.
+pub type Settled<Item: Key + Copy + Owned> {
   pub readonly lines: List<Line<Item>>,
-
-  // The position of each settled item's line.
   pub readonly positions: Map<Item, Size>,
+}
+  claim every at, line in @lines { @positions.get(line.item) == at }
+  claim every item, at in @positions { at < @lines.size and @lines[at].item == item }
 
+// Says how far each step has got.
+type Agenda<Item: Key + Copy + Owned> {
   // For each step, the lines that supply its inputs, up to the first one that it's waiting for.
   sources: List<List<Size>>,
 
@@ -33,64 +39,158 @@ pub fn run<Item: Key + Copy + Owned>(
   have: [Item],
   target: Item,
   measure: Measure,
-) -> Search<Item> {
-  var search = Search<Item> {
-    lines: [],
-    positions: Map(),
+) -> Settled<Item> {
+  claim is_derivation(steps, have, result.lines)
+  claim is_priced_to_limit(steps, measure, result.lines)
+
+  var settled = Settled.at_start(have)
+  var agenda = Agenda.new(steps, measure, settled)
+  while not settled.positions.has(target) {
+    invariant is_derivation(steps, have, settled.lines)
+    invariant is_priced_to_limit(steps, measure, settled.lines)
+    invariant agenda.is_sound(steps, measure, settled.lines)
+
+    offer = agenda.take_offer() else break
+    item = steps[offer.step].output
+    if settled.positions.has(item) { continue }
+    line = Line { item, cost: offer.cost, step: offer.step, sources: agenda.sources[offer.step] }
+    proof lemmas.one_more_line(steps, have, measure, settled.lines, line)
+    proof stays_sound(agenda, steps, measure, settled.lines, line)
+    settled.add(line)
+    agenda.wake(steps, measure, settled, item)
+  }
+
+  settled
+}
+
+fn Settled.at_start(have: [Item]) -> Settled<Item> {
+  claim every line in result.lines {
+    line.cost == 0 and line.step is none and line.sources.is_empty() and have.has(line.item)
+  }
+
+  claim every item in have { result.positions.has(item) }
+
+  var settled = Settled<Item> { lines: [], positions: Map() }
+  for item in have {
+    if not settled.positions.has(item) {
+      settled.add(Line { item, cost: 0, step: none, sources: [] })
+    }
+  }
+
+  settled
+}
+
+fn Settled.add(edit self, take line: Line<Item>) {
+  proved require not @positions.has(line.item)
+  claim @lines == old @lines + [old line]
+  claim every item: Item {
+    @positions.has(item) == (item == old line.item or (old @positions).has(item))
+  }
+
+  @positions[line.item] = @lines.size
+  @lines.push(line)
+}
+
+fn Agenda.new(steps: [Step<Item>], measure: Measure, settled: Settled<Item>) -> Agenda<Item> {
+  claim result.is_sound(steps, measure, settled.lines)
+
+  var agenda = Agenda<Item> {
     sources: List.filled(steps.size, List<Size>()),
     waiting: Map(),
     offers: Heap(),
   }
 
-  for item in have {
-    if not search.positions.has(item) {
-      search.record(Line { item, cost: 0, step: none, sources: [] })
-    }
+  for step in 0..steps.size {
+    invariant agenda.is_sound(steps, measure, settled.lines)
+
+    agenda.advance(steps, measure, settled, step)
   }
 
-  for step in 0..steps.size { search.advance(steps, measure, step) }
-  while not search.positions.has(target) {
-    offer = search.offers.pop(is_better) else break
-    if not search.positions.has(steps[offer.step].output) { search.accept(steps, measure, offer) }
-  }
-
-  search
+  agenda
 }
 
-fn Search.record(edit self, take line: Line<Item>) {
-  @positions[line.item] = @lines.size
-  @lines.push(line)
-}
+fn Agenda.take_offer(edit self) -> Offer? { @offers.pop(is_better) }
 
-// Settles the offer's item, and wakes the steps that were waiting for it.
-fn Search.accept(edit self, steps: [Step<Item>], measure: Measure, offer: Offer) {
-  item = steps[offer.step].output
-  @record(Line { item, cost: offer.cost, step: offer.step, sources: @sources[offer.step] })
+// Moves on the steps that were waiting for an item that has just been settled.
+fn Agenda.wake(
+  edit self,
+  steps: [Step<Item>],
+  measure: Measure,
+  settled: Settled<Item>,
+  item: Item,
+) {
+  proved require @is_sound(steps, measure, settled.lines)
+  claim @is_sound(steps, measure, settled.lines)
+
   woken = @waiting.swap_remove(item) else return
-  for step in woken { @advance(steps, measure, step) }
+  for step in woken {
+    invariant @is_sound(steps, measure, settled.lines)
+
+    @advance(steps, measure, settled, step)
+  }
 }
 
 // Takes a step past its settled inputs. It then waits for the next one, or makes its offer.
-fn Search.advance(edit self, steps: [Step<Item>], measure: Measure, step: Size) {
-  inputs = steps[step].inputs
-  while inputs.get(@sources[step].size) is some(input) {
-    position = @positions.get(input) else {
-      @waiting.get_or_insert(input, []).push(step)
-      return
-    }
+fn Agenda.advance(
+  edit self,
+  steps: [Step<Item>],
+  measure: Measure,
+  settled: Settled<Item>,
+  step: Size,
+) {
+  proved require step < steps.size, @is_sound(steps, measure, settled.lines)
+  claim @is_sound(steps, measure, settled.lines)
 
-    @sources[step].push(position)
+  if gather(edit @sources[step], steps[step].inputs, settled) is some(lacking) {
+    @waiting.get_or_insert(steps[step].inputs[lacking], []).push(step)
+  } else {
+    cost = price(steps[step].cost, @sources[step], settled.lines, measure)
+    @offers.push(Offer { cost, step }, is_better)
+  }
+}
+
+// Finds the lines for as many more inputs as it can, and returns the position of the first input
+// that isn't settled.
+fn gather<Item: Key + Copy + Owned>(
+  edit sources: List<Size>,
+  inputs: [Item],
+  settled: Settled<Item>,
+) -> Size? {
+  proved require supplies(settled.lines, sources, inputs)
+  claim supplies(settled.lines, sources, inputs)
+  claim if old sources.size == inputs.size { sources == old sources }
+  claim if result is some(at) {
+    at == sources.size and at < inputs.size and not settled.positions.has(inputs[at])
+  } else {
+    sources.size == inputs.size
   }
 
-  cost = price(steps[step].cost, @sources[step], @lines, measure)
-  @offers.push(Offer { cost, step }, is_better)
+  while sources.size < inputs.size {
+    invariant supplies(settled.lines, sources, inputs)
+    invariant if old sources.size == inputs.size { sources == old sources }
+
+    position = settled.positions.get(inputs[sources.size]) else return sources.size
+    sources.push(position)
+  }
+
+  none
 }
 
 // The sums stop at cost_limit, so that an item that's too dear to count is still known to be within
 // reach, and doesn't spoil the search for a cheaper one.
-fn price<Item: Owned>(own: Cost, sources: [Size], lines: [Line<Item>], measure: Measure) -> Cost {
+fn price<Item: Key + Copy + Owned>(
+  own: Cost,
+  sources: [Size],
+  lines: [Line<Item>],
+  measure: Measure,
+) -> Cost {
+  proved require every source in sources { source < lines.size }
+  claim result == min(own + cost_of_inputs(measure, lines, sources), cost_limit)
+
   var combined: Cost = 0
-  for source in sources {
+  for at, source in sources {
+    invariant combined == min(cost_of_inputs(measure, lines, sources[..at]), cost_limit)
+
     combined = match measure {
       :sum => combined.saturating_add(lines[source].cost)
       :max => max(combined, lines[source].cost)
@@ -98,4 +198,56 @@ fn price<Item: Owned>(own: Cost, sources: [Size], lines: [Line<Item>], measure: 
   }
 
   own.saturating_add(combined)
+}
+
+// The sources are the lines for the first few inputs.
+spec fn supplies<Item: Key + Copy + Owned>(
+  lines: [Line<Item>],
+  sources: [Size],
+  inputs: [Item],
+) -> Bool {
+  sources.size <= inputs.size
+    and every i, source in sources { source < lines.size and lines[source].item == inputs[i] }
+}
+
+spec fn Agenda.is_fair(
+  self,
+  steps: [Step<Item>],
+  measure: Measure,
+  lines: [Line<Item>],
+  offer: Offer,
+) -> Bool {
+  step = steps.get(offer.step) else return false
+  sources = @sources.get(offer.step) else return false
+  sources.size == step.inputs.size
+    and offer.cost == min(step.cost + cost_of_inputs(measure, lines, sources), cost_limit)
+}
+
+// All that the agenda says is true.
+spec fn Agenda.is_sound(self, steps: [Step<Item>], measure: Measure, lines: [Line<Item>]) -> Bool {
+  @sources.size == steps.size
+    and (every step in 0..steps.size { supplies(lines, @sources[step], steps[step].inputs) })
+    and (every _, waiters in @waiting {
+      every step in waiters { step < steps.size }
+    })
+    and (every offer in @offers.items() { @is_fair(steps, measure, lines, offer) })
+    and is_heap(@offers.items(), is_better)
+}
+
+proof fn stays_sound<Item: Key + Copy + Owned>(
+  agenda: Agenda<Item>,
+  steps: [Step<Item>],
+  measure: Measure,
+  lines: [Line<Item>],
+  line: Line<Item>,
+) {
+  require agenda.is_sound(steps, measure, lines)
+  claim agenda.is_sound(steps, measure, lines + [line])
+
+  prove every offer in agenda.offers.items() {
+    agenda.is_fair(steps, measure, lines + [line], offer)
+  } by {
+    prove supplies(lines, agenda.sources[offer.step], steps[offer.step].inputs)
+    lemmas.same_inputs(measure, lines, line, agenda.sources[offer.step])
+  }
 }

@@ -1,0 +1,95 @@
+// Facts about derivations that several proofs use.
+import ../cheapest { Line, Measure, Step, cost_limit }
+import ../rules { cost_of_inputs, follows, is_derivation, true_cost }
+
+// Each line states its true cost, or cost_limit if that's less.
+pub spec fn is_priced_to_limit<Item: Key + Copy + Owned>(
+  steps: [Step<Item>],
+  measure: Measure,
+  lines: [Line<Item>],
+) -> Bool {
+  every line in lines {
+    line.cost == min(true_cost(steps, measure, lines, line), cost_limit)
+  }
+}
+
+// If no input costs more, then neither do all of them together.
+pub proof fn cheaper_inputs<Item: Key + Copy + Owned>(
+  measure: Measure,
+  lines: [Line<Item>],
+  sources: [Size],
+  others: [Line<Item>],
+  other_sources: [Size],
+) {
+  require sources.size == other_sources.size
+  require every i in 0..sources.size {
+    sources[i] < lines.size
+      and other_sources[i] < others.size
+      and lines[sources[i]].cost <= others[other_sources[i]].cost
+  }
+
+  claim cost_of_inputs(measure, lines, sources) <= cost_of_inputs(measure, others, other_sources)
+  decreases sources.size
+
+  last = sources.size - 1
+  if last >= 0 {
+    cheaper_inputs(measure, lines, sources[..last], others, other_sources[..last])
+  }
+}
+
+pub proof fn costs_at_least_each_input<Item: Key + Copy + Owned>(
+  measure: Measure,
+  lines: [Line<Item>],
+  sources: [Size],
+) {
+  claim every source in sources {
+    source >= lines.size or lines[source].cost <= cost_of_inputs(measure, lines, sources)
+  }
+
+  decreases sources.size
+
+  if sources.size > 0 {
+    costs_at_least_each_input(measure, lines, sources[..sources.size - 1])
+  }
+}
+
+// A new line doesn't change what earlier lines cost as inputs.
+pub proof fn same_inputs<Item: Key + Copy + Owned>(
+  measure: Measure,
+  lines: [Line<Item>],
+  line: Line<Item>,
+  sources: [Size],
+) {
+  require every source in sources { source < lines.size }
+  claim cost_of_inputs(measure, lines + [line], sources) == cost_of_inputs(measure, lines, sources)
+
+  cheaper_inputs(measure, lines, sources, lines + [line], sources)
+  cheaper_inputs(measure, lines + [line], sources, lines, sources)
+}
+
+// A derivation can be extended by a line that follows from it.
+pub proof fn one_more_line<Item: Key + Copy + Owned>(
+  steps: [Step<Item>],
+  have: [Item],
+  measure: Measure,
+  lines: [Line<Item>],
+  line: Line<Item>,
+) {
+  require is_derivation(steps, have, lines), is_priced_to_limit(steps, measure, lines)
+  require follows(steps, have, lines + [line], lines.size)
+  require line.cost == min(true_cost(steps, measure, lines, line), cost_limit)
+  claim is_derivation(steps, have, lines + [line])
+  claim is_priced_to_limit(steps, measure, lines + [line])
+
+  longer = lines + [line]
+  prove every at in 0..lines.size { follows(steps, have, longer, at) } by {
+    prove follows(steps, have, lines, at)
+  }
+
+  prove every at in 0..longer.size {
+    true_cost(steps, measure, longer, longer[at]) == true_cost(steps, measure, lines, longer[at])
+  } by {
+    prove follows(steps, have, longer, at)
+    same_inputs(measure, lines, line, longer[at].sources)
+  }
+}

@@ -1,0 +1,66 @@
+// Defines what a derivation is and what it costs, for the claims to use. None of this is compiled.
+
+pub module
+
+import ./cheapest { Line, Measure, Step }
+
+// Each line is an item in hand, or a step whose inputs all come from earlier lines. An item may
+// have several lines, so any tree of steps can be written this way.
+pub spec fn is_derivation<Item: Key + Copy + Owned>(
+  steps: [Step<Item>],
+  have: [Item],
+  lines: [Line<Item>],
+) -> Bool {
+  every at in 0..lines.size { follows(steps, have, lines, at) }
+}
+
+pub spec fn follows<Item: Key + Copy + Owned>(
+  steps: [Step<Item>],
+  have: [Item],
+  lines: [Line<Item>],
+  at: Int,
+) -> Bool {
+  line = lines.get(at) else return false
+  position = line.step else return have.has(line.item) and line.sources.is_empty()
+  step = steps.get(position) else return false
+  step.output == line.item
+    and line.sources.size == step.inputs.size
+    and every i, source in line.sources { source < at and lines[source].item == step.inputs[i] }
+}
+
+// Each line states its true cost.
+pub spec fn is_priced<Item: Key + Copy + Owned>(
+  steps: [Step<Item>],
+  measure: Measure,
+  lines: [Line<Item>],
+) -> Bool {
+  every line in lines { line.cost == true_cost(steps, measure, lines, line) }
+}
+
+// An item in hand is free, and any other costs what its step and its inputs do.
+pub spec fn true_cost<Item: Key + Copy + Owned>(
+  steps: [Step<Item>],
+  measure: Measure,
+  lines: [Line<Item>],
+  line: Line<Item>,
+) -> Int {
+  position = line.step else return 0
+  (steps.get(position)?.cost else 0) + cost_of_inputs(measure, lines, line.sources)
+}
+
+// A source that's named twice is added twice.
+pub spec fn cost_of_inputs<Item: Key + Copy + Owned>(
+  measure: Measure,
+  lines: [Line<Item>],
+  sources: [Size],
+) -> Int {
+  claim result >= 0
+
+  last = sources.last() else return 0
+  others = cost_of_inputs(measure, lines, sources[..sources.size - 1])
+  cost: Int = lines.get(last)?.cost else 0
+  match measure {
+    :sum => others + cost
+    :max => max(others, cost)
+  }
+}
