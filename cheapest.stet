@@ -3,8 +3,10 @@
 pub module
 
 import ./internal/blockage
+import ./internal/lemmas
 import ./internal/search
 import ./internal/trim
+import ./rules { has_no_repeats, has_no_spare_lines, is_derivation, is_priced }
 
 // A cost can't be negative, since a loop of steps could then make an item cheaper without end.
 pub type Cost = Int where it >= 0
@@ -70,11 +72,25 @@ pub fn find<Item: Key + Copy + Owned>(
   target: Item,
   measure: Measure,
 ) -> Outcome<Item> fails TooCostly {
+  claim if succeeds and result is :made(derivation) {
+    is_derivation(steps, have, derivation.lines)
+      and is_priced(steps, measure, derivation.lines)
+      and has_no_repeats(derivation.lines)
+      and has_no_spare_lines(derivation.lines)
+      and derivation.lines.last() is some(last)
+      and last.item == target
+      and last.cost == derivation.cost
+      and derivation.cost < cost_limit
+  }
+
   found = search.run(steps, have, target, measure)
   position = found.positions.get(target)
     else return :blocked(blockage.explain(steps, target, found.positions))
 
   cost = found.lines[position].cost
   if cost == cost_limit { fail TooCostly {} }
-  :made(Derivation { cost, lines: trim.needed_lines(found.lines, position) })
+  lines = trim.needed_lines(found.lines, position)
+  proof trim.is_still_derivation(steps, have, measure, found.lines, lines)
+  proof lemmas.is_exact_below_limit(steps, have, measure, lines)
+  :made(Derivation { cost, lines })
 }

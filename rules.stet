@@ -64,3 +64,17 @@ pub spec fn cost_of_inputs<Item: Key + Copy + Owned>(
     :max => max(others, cost)
   }
 }
+
+// No item has two lines. Since inputs come from earlier lines, none is then derived from itself.
+pub spec fn has_no_repeats<Item: Key + Copy + Owned>(lines: [Line<Item>]) -> Bool {
+  every at in 0..lines.size {
+    every earlier in 0..at { lines[earlier].item != lines[at].item }
+  }
+}
+
+// Each line but the last supplies a later one.
+pub spec fn has_no_spare_lines<Item: Key + Copy + Owned>(lines: [Line<Item>]) -> Bool {
+  every at in 0..lines.size - 1 {
+    any later in at + 1..lines.size { lines[later].sources.any(source => source == at) }
+  }
+}

@@ -1,6 +1,6 @@
 // Facts about derivations that several proofs use.
 import ../cheapest { Line, Measure, Step, cost_limit }
-import ../rules { cost_of_inputs, follows, is_derivation, true_cost }
+import ../rules { cost_of_inputs, follows, has_no_spare_lines, is_priced, is_derivation, true_cost }
 
 // Each line states its true cost, or cost_limit if that's less.
 pub spec fn is_priced_to_limit<Item: Key + Copy + Owned>(
@@ -91,5 +91,42 @@ pub proof fn one_more_line<Item: Key + Copy + Owned>(
   } by {
     prove follows(steps, have, longer, at)
     same_inputs(measure, lines, line, longer[at].sources)
+  }
+}
+
+// If the last line needs all the others, then none of them costs more than it does.
+pub proof fn is_exact_below_limit<Item: Key + Copy + Owned>(
+  steps: [Step<Item>],
+  have: [Item],
+  measure: Measure,
+  lines: [Line<Item>],
+) {
+  require is_derivation(steps, have, lines), is_priced_to_limit(steps, measure, lines)
+  require has_no_spare_lines(lines), lines.last() is some(last) and last.cost < cost_limit
+  claim is_priced(steps, measure, lines)
+
+  prove every at in 0..lines.size { lines[at].cost < cost_limit } by {
+    is_below_limit(steps, have, measure, lines, at)
+  }
+}
+
+proof fn is_below_limit<Item: Key + Copy + Owned>(
+  steps: [Step<Item>],
+  have: [Item],
+  measure: Measure,
+  lines: [Line<Item>],
+  at: Int,
+) {
+  require is_derivation(steps, have, lines), is_priced_to_limit(steps, measure, lines)
+  require has_no_spare_lines(lines), 0 <= at < lines.size, lines[lines.size - 1].cost < cost_limit
+  claim lines[at].cost < cost_limit
+  decreases lines.size - at
+
+  prove every later in at + 1..lines.size {
+    if lines[later].sources.any(source => source == at) { lines[at].cost < cost_limit }
+  } by {
+    is_below_limit(steps, have, measure, lines, later)
+    prove follows(steps, have, lines, later)
+    costs_at_least_each_input(measure, lines, lines[later].sources)
   }
 }

@@ -1,16 +1,66 @@
 // Cuts the lines that a search settled down to those that one item needs.
-import ../cheapest { Line }
+import ../cheapest { Line, Measure, Step }
+import ../rules { follows, has_no_repeats, has_no_spare_lines, is_derivation, true_cost }
+import ./lemmas { is_priced_to_limit }
 
 // Returns the line at `last` and those that it's made from, in the same order.
-pub fn needed_lines<Item: Copy + Owned>(lines: [Line<Item>], last: Size) -> List<Line<Item>> {
+pub fn needed_lines<Item: Key + Copy + Owned>(lines: [Line<Item>], last: Size) -> List<Line<Item>> {
+  proved require last < lines.size, refers_back(lines), has_no_repeats(lines)
+  claim is_excerpt(result, lines)
+  claim result.size > 0 and is_copy(result, result.size - 1, lines, last)
+  claim has_no_repeats(result)
+  claim has_no_spare_lines(result)
+
   is_needed = mark_needed(lines, last)
 
   // A line's new position is the number of lines that were kept before it.
   var kept = List<Line<Item>>(), moved_to = List<Size>()
+  spec var origins: [Int] = []
   for at in 0..is_needed.size {
+    invariant moved_to.size == at and origins.size == kept.size
+    invariant every from in 0..at {
+      if is_needed[from] {
+        moved_to[from] < kept.size and origins[moved_to[from]] == from
+      }
+    }
+
+    invariant every to, from in origins {
+      0 <= from < at and is_needed[from] and moved_to[from] == to
+    }
+
+    invariant every to in 0..kept.size {
+      every earlier in 0..to { origins[earlier] < origins[to] }
+    }
+
+    invariant every to, from in origins { is_moved(kept[to], lines[from], moved_to) }
+
     moved_to.push(kept.size)
     if is_needed[at] {
       kept.push(Line { ..lines[at], sources: lines[at].sources.map(source => moved_to[source]) })
+      spec origins = origins + [at]
+    }
+  }
+
+  prove every to, from in origins { is_copy(kept, to, lines, from) } by {
+    prove is_moved(kept[to], lines[from], moved_to)
+    prove every source in lines[from].sources {
+      source < from and is_needed[source] and moved_to[source] < to
+    }
+  }
+
+  prove moved_to[last] == kept.size - 1
+  prove every to in 0..kept.size - 1 {
+    any later in to + 1..kept.size { kept[later].sources.any(source => source == to) }
+  } by {
+    spec from = origins[to]
+    prove from < last
+    prove is_used(lines, is_needed, from)
+    prove every user in from + 1..last + 1 {
+      if is_needed[user] and lines[user].sources.any(source => source == from) {
+        to < moved_to[user] < kept.size and kept[moved_to[user]].sources.any(source => source == to)
+      }
+    } by {
+      prove is_moved(kept[moved_to[user]], lines[user], moved_to)
     }
   }
 
@@ -18,13 +68,124 @@ pub fn needed_lines<Item: Copy + Owned>(lines: [Line<Item>], last: Size) -> List
 }
 
 // Sources always come before the line that uses them, so one pass from the end finds them all.
-fn mark_needed<Item: Owned>(lines: [Line<Item>], last: Size) -> List<Bool> {
+fn mark_needed<Item: Key + Copy + Owned>(lines: [Line<Item>], last: Size) -> List<Bool> {
+  proved require last < lines.size, refers_back(lines)
+  claim result.size == last + 1 and result[last]
+  claim every at in 0..last + 1 {
+    if result[at] {
+      every source in lines[at].sources { result[source] }
+    }
+  }
+
+  claim every at in 0..last {
+    if result[at] { is_used(lines, result, at) }
+  }
+
   var is_needed = List.filled(last + 1, false)
   is_needed[last] = true
   for at in reverse 0..last + 1 {
-    if not is_needed[at] { continue }
-    for source in lines[at].sources { is_needed[source] = true }
+    invariant is_needed.size == last + 1 and is_needed[last]
+    invariant every done in at..last + 1 {
+      if is_needed[done] {
+        every source in lines[done].sources { is_needed[source] }
+      }
+    }
+
+    invariant every used in 0..last {
+      if is_needed[used] { is_used(lines, is_needed, used) }
+    }
+
+    if is_needed[at] { mark_all(edit is_needed, lines[at].sources) }
   }
 
   is_needed
+}
+
+fn mark_all(edit marks: List<Bool>, positions: [Size]) {
+  claim marks.size == old marks.size
+  claim every at in 0..marks.size {
+    marks[at] == ((old marks)[at] or positions.any(position => position == at))
+  }
+
+  for position in positions { marks[position] = true }
+}
+
+pub spec fn refers_back<Item: Key + Copy + Owned>(lines: [Line<Item>]) -> Bool {
+  every at, line in lines {
+    every source in line.sources { source < at }
+  }
+}
+
+spec fn is_used<Item: Key + Copy + Owned>(lines: [Line<Item>], is_needed: [Bool], at: Int) -> Bool {
+  any user in max(at + 1, 0)..min(lines.size, is_needed.size) {
+    is_needed[user] and lines[user].sources.any(source => source == at)
+  }
+}
+
+spec fn is_moved<Item: Key + Copy + Owned>(
+  line: Line<Item>,
+  original: Line<Item>,
+  moved_to: [Size],
+) -> Bool {
+  line.item == original.item
+    and line.cost == original.cost
+    and line.step == original.step
+    and line.sources.size == original.sources.size
+    and every i, source in original.sources {
+      source < moved_to.size and line.sources[i] == moved_to[source]
+    }
+}
+
+// kept[to] takes the same step as lines[from], on the same items at the same costs.
+pub spec fn is_copy<Item: Key + Copy + Owned>(
+  kept: [Line<Item>],
+  to: Int,
+  lines: [Line<Item>],
+  from: Int,
+) -> Bool {
+  line = kept.get(to) else return false
+  original = lines.get(from) else return false
+  line.item == original.item
+    and line.cost == original.cost
+    and line.step == original.step
+    and line.sources.size == original.sources.size
+    and every i, source in line.sources {
+      source < to
+        and original.sources[i] < from
+        and kept[source].item == lines[original.sources[i]].item
+        and kept[source].cost == lines[original.sources[i]].cost
+    }
+}
+
+pub spec fn is_excerpt<Item: Key + Copy + Owned>(kept: [Line<Item>], lines: [Line<Item>]) -> Bool {
+  every to in 0..kept.size {
+    any from in 0..lines.size { is_copy(kept, to, lines, from) }
+  }
+}
+
+pub proof fn is_still_derivation<Item: Key + Copy + Owned>(
+  steps: [Step<Item>],
+  have: [Item],
+  measure: Measure,
+  lines: [Line<Item>],
+  kept: [Line<Item>],
+) {
+  require is_derivation(steps, have, lines),
+    is_priced_to_limit(steps, measure, lines),
+    is_excerpt(kept, lines)
+  claim is_derivation(steps, have, kept), is_priced_to_limit(steps, measure, kept)
+
+  prove every to in 0..kept.size {
+    every from in 0..lines.size {
+      if is_copy(kept, to, lines, from) {
+        follows(steps, have, kept, to)
+          and true_cost(steps, measure, kept, kept[to])
+            == true_cost(steps, measure, lines, lines[from])
+      }
+    }
+  } by {
+    prove follows(steps, have, lines, from)
+    lemmas.cheaper_inputs(measure, kept, kept[to].sources, lines, lines[from].sources)
+    lemmas.cheaper_inputs(measure, lines, lines[from].sources, kept, kept[to].sources)
+  }
 }
