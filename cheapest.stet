@@ -6,7 +6,7 @@ import ./internal/blockage
 import ./internal/lemmas
 import ./internal/search
 import ./internal/trim
-import ./rules { has_no_repeats, has_no_spare_lines, is_derivation, is_priced }
+import ./rules { can_be_made, has_no_repeats, has_no_spare_lines, is_derivation, is_priced }
 
 // A cost can't be negative, since a loop of steps could then make an item cheaper without end.
 pub type Cost = Int where it >= 0
@@ -82,6 +82,8 @@ pub fn find<Item: Key + Copy + Owned>(
       and last.cost == derivation.cost
       and derivation.cost < cost_limit
   }
+
+  claim (succeeds and result is :blocked(_)) == not can_be_made(steps, have, target)
 
   found = search.run(steps, have, target, measure)
   position = found.positions.get(target)

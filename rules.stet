@@ -78,3 +78,15 @@ pub spec fn has_no_spare_lines<Item: Key + Copy + Owned>(lines: [Line<Item>]) ->
     any later in at + 1..lines.size { lines[later].sources.any(source => source == at) }
   }
 }
+
+// Some derivation has the item, whatever it costs.
+pub spec fn can_be_made<Item: Key + Copy + Owned>(
+  steps: [Step<Item>],
+  have: [Item],
+  item: Item,
+) -> Bool {
+  opaque
+  any lines: List<Line<Item>> {
+    is_derivation(steps, have, lines) and lines.any(line => line.item == item)
+  }
+}

@@ -4,7 +4,7 @@
 // the cheapest offer is taken next. No step costs less than its inputs, so no later offer can
 // undercut one that was taken.
 import ../cheapest { Cost, Line, Measure, Step, cost_limit }
-import ../rules { cost_of_inputs, is_derivation }
+import ../rules { can_be_made, follows, cost_of_inputs, is_derivation }
 import ./lemmas { is_priced_to_limit }
 
 // The items that are settled, cheapest first, and the position of each one's line. A cost of
@@ -42,6 +42,13 @@ pub fn run<Item: Key + Copy + Owned>(
 ) -> Settled<Item> {
   claim is_derivation(steps, have, result.lines)
   claim is_priced_to_limit(steps, measure, result.lines)
+  claim every item: Item {
+    if result.positions.has(item) { can_be_made(steps, have, item) }
+  }
+
+  claim result.positions.has(target) or every item: Item {
+    if can_be_made(steps, have, item) { result.positions.has(item) }
+  }
 
   var settled = Settled.at_start(have)
   var agenda = Agenda.new(steps, measure, settled)
@@ -49,17 +56,38 @@ pub fn run<Item: Key + Copy + Owned>(
     invariant is_derivation(steps, have, settled.lines)
     invariant is_priced_to_limit(steps, measure, settled.lines)
     invariant agenda.is_sound(steps, measure, settled.lines)
+    invariant agenda.is_complete(steps, settled)
+    invariant every item in have { settled.positions.has(item) }
 
-    offer = agenda.take_offer() else break
+    spec before = agenda
+    offer = agenda.take_offer() else {
+      proof nothing_is_left(before, steps, have, measure, settled)
+      break
+    }
+
     item = steps[offer.step].output
+    prove every step in 0..steps.size {
+      steps[step].output == item and agenda.is_ready(steps, step)
+        or agenda.tracks(steps, settled, step)
+    } by {
+      prove before.tracks(steps, settled, step)
+    }
+
     if settled.positions.has(item) { continue }
     line = Line { item, cost: offer.cost, step: offer.step, sources: agenda.sources[offer.step] }
     proof lemmas.one_more_line(steps, have, measure, settled.lines, line)
     proof stays_sound(agenda, steps, measure, settled.lines, line)
+    spec earlier = settled
     settled.add(line)
+    prove every step in 0..steps.size { agenda.tracks(steps, settled, step) } by {
+      prove steps[step].output == item and agenda.is_ready(steps, step)
+        or agenda.tracks(steps, earlier, step)
+    }
+
     agenda.wake(steps, measure, settled, item)
   }
 
+  proof all_can_be_made(steps, have, settled)
   settled
 }
 
@@ -92,7 +120,7 @@ fn Settled.add(edit self, take line: Line<Item>) {
 }
 
 fn Agenda.new(steps: [Step<Item>], measure: Measure, settled: Settled<Item>) -> Agenda<Item> {
-  claim result.is_sound(steps, measure, settled.lines)
+  claim result.is_sound(steps, measure, settled.lines), result.is_complete(steps, settled)
 
   var agenda = Agenda<Item> {
     sources: List.filled(steps.size, List<Size>()),
@@ -102,6 +130,10 @@ fn Agenda.new(steps: [Step<Item>], measure: Measure, settled: Settled<Item>) -> 
 
   for step in 0..steps.size {
     invariant agenda.is_sound(steps, measure, settled.lines)
+    invariant every done in 0..step { agenda.tracks(steps, settled, done) }
+    invariant every item: Item {
+      not (agenda.waiting.has(item) and settled.positions.has(item))
+    }
 
     agenda.advance(steps, measure, settled, step)
   }
@@ -120,11 +152,27 @@ fn Agenda.wake(
   item: Item,
 ) {
   proved require @is_sound(steps, measure, settled.lines)
-  claim @is_sound(steps, measure, settled.lines)
+  proved require every step in 0..steps.size { @tracks(steps, settled, step) }
+  proved require every other: Item {
+    other == item or not (@waiting.has(other) and settled.positions.has(other))
+  }
+
+  claim @is_sound(steps, measure, settled.lines), @is_complete(steps, settled)
 
   woken = @waiting.swap_remove(item) else return
-  for step in woken {
+  prove every other in 0..steps.size {
+    @tracks(steps, settled, other) or woken.any(waiter => waiter == other)
+  } by {
+    prove (old self).tracks(steps, settled, other)
+  }
+
+  for at, step in woken {
     invariant @is_sound(steps, measure, settled.lines)
+    invariant every other in 0..steps.size {
+      @tracks(steps, settled, other) or any later in at..woken.size { woken[later] == other }
+    }
+
+    invariant every other: Item { not (@waiting.has(other) and settled.positions.has(other)) }
 
     @advance(steps, measure, settled, step)
   }
@@ -139,7 +187,14 @@ fn Agenda.advance(
   step: Size,
 ) {
   proved require step < steps.size, @is_sound(steps, measure, settled.lines)
-  claim @is_sound(steps, measure, settled.lines)
+  claim @is_sound(steps, measure, settled.lines), @tracks(steps, settled, step)
+  claim every other in 0..steps.size {
+    if (old self).tracks(steps, settled, other) { @tracks(steps, settled, other) }
+  }
+
+  claim every item: Item {
+    if @waiting.has(item) and settled.positions.has(item) { (old @waiting).has(item) }
+  }
 
   if gather(edit @sources[step], steps[step].inputs, settled) is some(lacking) {
     @waiting.get_or_insert(steps[step].inputs[lacking], []).push(step)
@@ -249,5 +304,84 @@ proof fn stays_sound<Item: Key + Copy + Owned>(
   } by {
     prove supplies(lines, agenda.sources[offer.step], steps[offer.step].inputs)
     lemmas.same_inputs(measure, lines, line, agenda.sources[offer.step])
+  }
+}
+
+spec fn Agenda.is_ready(self, steps: [Step<Item>], step: Int) -> Bool {
+  @sources.get(step) is some(sources) and steps.get(step)?.inputs.size == sources.size
+}
+
+// The step isn't forgotten: it's waiting for its next input, or it's on offer, or its output is
+// settled.
+spec fn Agenda.tracks(self, steps: [Step<Item>], settled: Settled<Item>, step: Int) -> Bool {
+  if not (0 <= step < steps.size and step < @sources.size) { return false }
+  if steps[step].inputs.get(@sources[step].size) is some(input) {
+    @waiting.get(input) is some(waiters) and any waiter in waiters { waiter == step }
+  } else {
+    settled.positions.has(steps[step].output) or any offer in @offers.items() { offer.step == step }
+  }
+}
+
+// No step is forgotten, and none waits for an item that's already settled.
+spec fn Agenda.is_complete(self, steps: [Step<Item>], settled: Settled<Item>) -> Bool {
+  (every step in 0..steps.size { @tracks(steps, settled, step) })
+    and every item: Item { not (@waiting.has(item) and settled.positions.has(item)) }
+}
+
+proof fn all_can_be_made<Item: Key + Copy + Owned>(
+  steps: [Step<Item>],
+  have: [Item],
+  settled: Settled<Item>,
+) {
+  require is_derivation(steps, have, settled.lines)
+  claim every item: Item {
+    if settled.positions.has(item) { can_be_made(steps, have, item) }
+  }
+}
+
+// Once the offers have run out, all that can be made is settled.
+proof fn nothing_is_left<Item: Key + Copy + Owned>(
+  agenda: Agenda<Item>,
+  steps: [Step<Item>],
+  have: [Item],
+  measure: Measure,
+  settled: Settled<Item>,
+) {
+  require agenda.is_complete(steps, settled), agenda.offers.items().size == 0
+  require every item in have { settled.positions.has(item) }
+  claim every item: Item {
+    if can_be_made(steps, have, item) { settled.positions.has(item) }
+  }
+
+  prove every other: List<Line<Item>> {
+    every at in 0..other.size {
+      if is_derivation(steps, have, other) { settled.positions.has(other[at].item) }
+    }
+  } by {
+    line_is_settled(agenda, steps, have, settled, other, at)
+  }
+}
+
+proof fn line_is_settled<Item: Key + Copy + Owned>(
+  agenda: Agenda<Item>,
+  steps: [Step<Item>],
+  have: [Item],
+  settled: Settled<Item>,
+  other: [Line<Item>],
+  at: Int,
+) {
+  require agenda.is_complete(steps, settled), agenda.offers.items().size == 0
+  require every item in have { settled.positions.has(item) }
+  require is_derivation(steps, have, other), 0 <= at < other.size
+  claim settled.positions.has(other[at].item)
+  decreases at
+
+  prove follows(steps, have, other, at)
+
+  if other[at].step is some(step) {
+    prove agenda.tracks(steps, settled, step)
+    if other[at].sources.get(agenda.sources[step].size) is some(source) {
+      line_is_settled(agenda, steps, have, settled, other, source)
+    }
   }
 }
