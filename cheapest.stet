@@ -6,7 +6,9 @@ import ./internal/blockage
 import ./internal/lemmas
 import ./internal/search
 import ./internal/trim
-import ./rules { can_be_made, has_no_repeats, has_no_spare_lines, is_derivation, is_priced }
+import ./rules {
+  can_be_made, costs_at_least, has_no_repeats, has_no_spare_lines, is_derivation, is_priced,
+}
 
 // A cost can't be negative, since a loop of steps could then make an item cheaper without end.
 pub type Cost = Int where it >= 0
@@ -83,6 +85,11 @@ pub fn find<Item: Key + Copy + Owned>(
       and derivation.cost < cost_limit
   }
 
+  claim if succeeds and result is :made(derivation) {
+    costs_at_least(steps, have, measure, target, derivation.cost)
+  }
+
+  claim if fails { costs_at_least(steps, have, measure, target, cost_limit) }
   claim (succeeds and result is :blocked(_)) == not can_be_made(steps, have, target)
 
   found = search.run(steps, have, target, measure)

@@ -90,3 +90,21 @@ pub spec fn can_be_made<Item: Key + Copy + Owned>(
     is_derivation(steps, have, lines) and lines.any(line => line.item == item)
   }
 }
+
+// No derivation has the item for less than `cost`.
+pub spec fn costs_at_least<Item: Key + Copy + Owned>(
+  steps: [Step<Item>],
+  have: [Item],
+  measure: Measure,
+  item: Item,
+  cost: Int,
+) -> Bool {
+  opaque
+  every lines: List<Line<Item>> {
+    if is_derivation(steps, have, lines) and is_priced(steps, measure, lines) {
+      every line in lines {
+        if line.item == item { line.cost >= cost }
+      }
+    }
+  }
+}

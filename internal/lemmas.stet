@@ -1,6 +1,8 @@
 // Facts about derivations that several proofs use.
 import ../cheapest { Line, Measure, Step, cost_limit }
-import ../rules { cost_of_inputs, follows, has_no_spare_lines, is_priced, is_derivation, true_cost }
+import ../rules {
+  cost_of_inputs, costs_at_least, follows, has_no_spare_lines, is_priced, is_derivation, true_cost,
+}
 
 // Each line states its true cost, or cost_limit if that's less.
 pub spec fn is_priced_to_limit<Item: Key + Copy + Owned>(
@@ -129,4 +131,17 @@ proof fn is_below_limit<Item: Key + Copy + Owned>(
     prove follows(steps, have, lines, later)
     costs_at_least_each_input(measure, lines, lines[later].sources)
   }
+}
+
+pub proof fn meets_bound<Item: Key + Copy + Owned>(
+  steps: [Step<Item>],
+  have: [Item],
+  measure: Measure,
+  lines: List<Line<Item>>,
+  at: Int,
+  bound: Int,
+) {
+  require is_derivation(steps, have, lines), is_priced(steps, measure, lines)
+  require 0 <= at < lines.size, costs_at_least(steps, have, measure, lines[at].item, bound)
+  claim lines[at].cost >= bound
 }

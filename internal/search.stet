@@ -4,7 +4,7 @@
 // the cheapest offer is taken next. No step costs less than its inputs, so no later offer can
 // undercut one that was taken.
 import ../cheapest { Cost, Line, Measure, Step, cost_limit }
-import ../rules { can_be_made, follows, cost_of_inputs, is_derivation }
+import ../rules { can_be_made, costs_at_least, is_priced, follows, cost_of_inputs, is_derivation }
 import ./lemmas { is_priced_to_limit }
 
 // The items that are settled, cheapest first, and the position of each one's line. A cost of
@@ -42,6 +42,7 @@ pub fn run<Item: Key + Copy + Owned>(
 ) -> Settled<Item> {
   claim is_derivation(steps, have, result.lines)
   claim is_priced_to_limit(steps, measure, result.lines)
+  claim are_cheapest(steps, have, measure, result.lines)
   claim every item: Item {
     if result.positions.has(item) { can_be_made(steps, have, item) }
   }
@@ -57,6 +58,7 @@ pub fn run<Item: Key + Copy + Owned>(
     invariant is_priced_to_limit(steps, measure, settled.lines)
     invariant agenda.is_sound(steps, measure, settled.lines)
     invariant agenda.is_complete(steps, settled)
+    invariant are_cheapest(steps, have, measure, settled.lines)
     invariant every item in have { settled.positions.has(item) }
 
     spec before = agenda
@@ -75,6 +77,7 @@ pub fn run<Item: Key + Copy + Owned>(
 
     if settled.positions.has(item) { continue }
     line = Line { item, cost: offer.cost, step: offer.step, sources: agenda.sources[offer.step] }
+    proof nothing_is_cheaper(before, steps, have, measure, settled, item, offer.cost)
     proof lemmas.one_more_line(steps, have, measure, settled.lines, line)
     proof stays_sound(agenda, steps, measure, settled.lines, line)
     spec earlier = settled
@@ -382,6 +385,95 @@ proof fn line_is_settled<Item: Key + Copy + Owned>(
     prove agenda.tracks(steps, settled, step)
     if other[at].sources.get(agenda.sources[step].size) is some(source) {
       line_is_settled(agenda, steps, have, settled, other, source)
+    }
+  }
+}
+
+pub spec fn are_cheapest<Item: Key + Copy + Owned>(
+  steps: [Step<Item>],
+  have: [Item],
+  measure: Measure,
+  lines: [Line<Item>],
+) -> Bool {
+  every line in lines { costs_at_least(steps, have, measure, line.item, line.cost) }
+}
+
+// An item that isn't settled can't be made for less than the best offer.
+proof fn nothing_is_cheaper<Item: Key + Copy + Owned>(
+  agenda: Agenda<Item>,
+  steps: [Step<Item>],
+  have: [Item],
+  measure: Measure,
+  settled: Settled<Item>,
+  item: Item,
+  best: Cost,
+) {
+  require agenda.is_sound(steps, measure, settled.lines), agenda.is_complete(steps, settled)
+  require every given in have { settled.positions.has(given) }
+  require are_cheapest(steps, have, measure, settled.lines)
+  require every offer in agenda.offers.items() { offer.cost >= best }
+  require not settled.positions.has(item)
+  claim costs_at_least(steps, have, measure, item, best)
+
+  prove every other: List<Line<Item>> {
+    every at in 0..other.size {
+      if is_derivation(steps, have, other)
+          and is_priced(steps, measure, other)
+          and other[at].item == item {
+        other[at].cost >= best
+      }
+    }
+  } by {
+    line_is_no_cheaper(agenda, steps, have, measure, settled, best, other, at)
+  }
+}
+
+proof fn line_is_no_cheaper<Item: Key + Copy + Owned>(
+  agenda: Agenda<Item>,
+  steps: [Step<Item>],
+  have: [Item],
+  measure: Measure,
+  settled: Settled<Item>,
+  best: Cost,
+  other: List<Line<Item>>,
+  at: Size,
+) {
+  require agenda.is_sound(steps, measure, settled.lines), agenda.is_complete(steps, settled)
+  require every given in have { settled.positions.has(given) }
+  require are_cheapest(steps, have, measure, settled.lines)
+  require every offer in agenda.offers.items() { offer.cost >= best }
+  require is_derivation(steps, have, other), is_priced(steps, measure, other)
+  require at < other.size, not settled.positions.has(other[at].item)
+  claim other[at].cost >= best
+  decreases at
+
+  prove follows(steps, have, other, at)
+
+  if other[at].step is some(step) {
+    prove agenda.tracks(steps, settled, step)
+    found = agenda.sources[step]
+    if other[at].sources.get(found.size) is some(source) {
+      // The step is waiting for an input that isn't settled either, and costs at least what that
+      // does.
+      line_is_no_cheaper(agenda, steps, have, measure, settled, best, other, source)
+      lemmas.costs_at_least_each_input(measure, other, other[at].sources)
+    } else {
+      // The step is on offer, at the price of the cheapest inputs that there are.
+      prove supplies(settled.lines, found, steps[step].inputs)
+      prove every i in 0..found.size {
+        settled.lines[found[i]].cost <= other[other[at].sources[i]].cost
+      } by {
+        lemmas.meets_bound(
+          steps,
+          have,
+          measure,
+          other,
+          other[at].sources[i],
+          settled.lines[found[i]].cost,
+        )
+      }
+
+      lemmas.cheaper_inputs(measure, settled.lines, found, other, other[at].sources)
     }
   }
 }
