@@ -6,9 +6,7 @@ import ./internal/blockage
 import ./internal/lemmas
 import ./internal/search
 import ./internal/trim
-import ./rules {
-  can_be_made, costs_at_least, has_no_repeats, has_no_spare_lines, is_derivation, is_priced,
-}
+import ./rules { Problem, has_no_repeats, has_no_spare_lines }
 
 // A cost can't be negative, since a loop of steps could then make an item cheaper without end.
 pub type Cost = Int where it >= 0
@@ -74,9 +72,11 @@ pub fn find<Item: Key + Copy + Owned>(
   target: Item,
   measure: Measure,
 ) -> Outcome<Item> fails TooCostly {
+  spec asked = Problem { steps, have, measure }
+
   claim if succeeds and result is :made(derivation) {
-    is_derivation(steps, have, derivation.lines)
-      and is_priced(steps, measure, derivation.lines)
+    asked.is_derivation(derivation.lines)
+      and asked.is_priced(derivation.lines)
       and has_no_repeats(derivation.lines)
       and has_no_spare_lines(derivation.lines)
       and derivation.lines.last() is some(last)
@@ -86,20 +86,21 @@ pub fn find<Item: Key + Copy + Owned>(
   }
 
   claim if succeeds and result is :made(derivation) {
-    costs_at_least(steps, have, measure, target, derivation.cost)
+    asked.costs_at_least(target, derivation.cost)
   }
 
-  claim if fails { costs_at_least(steps, have, measure, target, cost_limit) }
-  claim (succeeds and result is :blocked(_)) == not can_be_made(steps, have, target)
+  claim if fails { asked.costs_at_least(target, cost_limit) }
+  claim (succeeds and result is :blocked(_)) == not asked.can_make(target)
 
-  found = search.run(steps, have, target, measure)
+  problem = Problem { steps, have, measure }
+  found = search.run(problem, target)
   position = found.positions.get(target)
     else return :blocked(blockage.explain(steps, target, found.positions))
 
   cost = found.lines[position].cost
   if cost == cost_limit { fail TooCostly {} }
   lines = trim.needed_lines(found.lines, position)
-  proof trim.is_still_derivation(steps, have, measure, found.lines, lines)
-  proof lemmas.is_exact_below_limit(steps, have, measure, lines)
+  proof trim.is_still_derivation(problem, found.lines, lines)
+  proof lemmas.is_exact_below_limit(problem, lines)
   :made(Derivation { cost, lines })
 }

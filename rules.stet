@@ -1,55 +1,40 @@
-// Defines what a derivation is and what it costs, for the claims to use. None of this is compiled.
+// Defines what a derivation is and what it costs, in the terms that the package's claims use.
 
 pub module
 
 import ./cheapest { Line, Measure, Step }
 
+// What `find` is given, apart from its target.
+pub data Problem<Item: Key + Copy + Owned> { steps: [Step<Item>], have: [Item], measure: Measure }
+
 // Each line is an item in hand, or a step whose inputs all come from earlier lines. An item may
 // have several lines, so any tree of steps can be written this way.
-pub spec fn is_derivation<Item: Key + Copy + Owned>(
-  steps: [Step<Item>],
-  have: [Item],
-  lines: [Line<Item>],
-) -> Bool {
-  every at in 0..lines.size { follows(steps, have, lines, at) }
+pub spec fn Problem.is_derivation(self, lines: [Line<Item>]) -> Bool {
+  every at in 0..lines.size { @follows(lines, at) }
 }
 
-pub spec fn follows<Item: Key + Copy + Owned>(
-  steps: [Step<Item>],
-  have: [Item],
-  lines: [Line<Item>],
-  at: Int,
-) -> Bool {
+pub spec fn Problem.follows(self, lines: [Line<Item>], at: Int) -> Bool {
   line = lines.get(at) else return false
-  position = line.step else return have.has(line.item) and line.sources.is_empty()
-  step = steps.get(position) else return false
+  position = line.step else return @have.has(line.item) and line.sources.is_empty()
+  step = @steps.get(position) else return false
   step.output == line.item
     and line.sources.size == step.inputs.size
     and every i, source in line.sources { source < at and lines[source].item == step.inputs[i] }
 }
 
 // Each line states its true cost.
-pub spec fn is_priced<Item: Key + Copy + Owned>(
-  steps: [Step<Item>],
-  measure: Measure,
-  lines: [Line<Item>],
-) -> Bool {
-  every line in lines { line.cost == true_cost(steps, measure, lines, line) }
+pub spec fn Problem.is_priced(self, lines: [Line<Item>]) -> Bool {
+  every line in lines { line.cost == @true_cost(lines, line) }
 }
 
 // An item in hand is free, and any other costs what its step and its inputs do.
-pub spec fn true_cost<Item: Key + Copy + Owned>(
-  steps: [Step<Item>],
-  measure: Measure,
-  lines: [Line<Item>],
-  line: Line<Item>,
-) -> Int {
+pub spec fn Problem.true_cost(self, lines: [Line<Item>], line: Line<Item>) -> Int {
   position = line.step else return 0
-  (steps.get(position)?.cost else 0) + cost_of_inputs(measure, lines, line.sources)
+  (@steps.get(position)?.cost else 0) + cost_of_inputs(@measure, lines, line.sources)
 }
 
 // A source that's named twice is added twice.
-pub spec fn cost_of_inputs<Item: Key + Copy + Owned>(
+pub spec fn cost_of_inputs<Item: Owned>(
   measure: Measure,
   lines: [Line<Item>],
   sources: [Size],
@@ -65,6 +50,28 @@ pub spec fn cost_of_inputs<Item: Key + Copy + Owned>(
   }
 }
 
+// Some derivation has the item, whatever it costs.
+pub spec fn Problem.can_make(self, item: Item) -> Bool {
+  opaque
+
+  any lines: List<Line<Item>> {
+    @is_derivation(lines) and lines.any(line => line.item == item)
+  }
+}
+
+// No derivation has the item for less than `cost`.
+pub spec fn Problem.costs_at_least(self, item: Item, cost: Int) -> Bool {
+  opaque
+
+  every lines: List<Line<Item>> {
+    if @is_derivation(lines) and @is_priced(lines) {
+      every line in lines {
+        if line.item == item { line.cost >= cost }
+      }
+    }
+  }
+}
+
 // No item has two lines. Since inputs come from earlier lines, none is then derived from itself.
 pub spec fn has_no_repeats<Item: Key + Copy + Owned>(lines: [Line<Item>]) -> Bool {
   every at in 0..lines.size {
@@ -76,35 +83,5 @@ pub spec fn has_no_repeats<Item: Key + Copy + Owned>(lines: [Line<Item>]) -> Boo
 pub spec fn has_no_spare_lines<Item: Key + Copy + Owned>(lines: [Line<Item>]) -> Bool {
   every at in 0..lines.size - 1 {
     any later in at + 1..lines.size { lines[later].sources.any(source => source == at) }
-  }
-}
-
-// Some derivation has the item, whatever it costs.
-pub spec fn can_be_made<Item: Key + Copy + Owned>(
-  steps: [Step<Item>],
-  have: [Item],
-  item: Item,
-) -> Bool {
-  opaque
-  any lines: List<Line<Item>> {
-    is_derivation(steps, have, lines) and lines.any(line => line.item == item)
-  }
-}
-
-// No derivation has the item for less than `cost`.
-pub spec fn costs_at_least<Item: Key + Copy + Owned>(
-  steps: [Step<Item>],
-  have: [Item],
-  measure: Measure,
-  item: Item,
-  cost: Int,
-) -> Bool {
-  opaque
-  every lines: List<Line<Item>> {
-    if is_derivation(steps, have, lines) and is_priced(steps, measure, lines) {
-      every line in lines {
-        if line.item == item { line.cost >= cost }
-      }
-    }
   }
 }

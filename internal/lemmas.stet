@@ -1,18 +1,13 @@
 // Facts about derivations that several proofs use.
 import ../cheapest { Line, Measure, Step, cost_limit }
-import ../rules {
-  cost_of_inputs, costs_at_least, follows, has_no_spare_lines, is_priced, is_derivation, true_cost,
-}
+import ../rules { Problem, cost_of_inputs, has_no_spare_lines }
 
 // Each line states its true cost, or cost_limit if that's less.
 pub spec fn is_priced_to_limit<Item: Key + Copy + Owned>(
-  steps: [Step<Item>],
-  measure: Measure,
+  problem: Problem<Item>,
   lines: [Line<Item>],
 ) -> Bool {
-  every line in lines {
-    line.cost == min(true_cost(steps, measure, lines, line), cost_limit)
-  }
+  every line in lines { line.cost == min(problem.true_cost(lines, line), cost_limit) }
 }
 
 // If no input costs more, then neither do all of them together.
@@ -71,55 +66,49 @@ pub proof fn same_inputs<Item: Key + Copy + Owned>(
 
 // A derivation can be extended by a line that follows from it.
 pub proof fn one_more_line<Item: Key + Copy + Owned>(
-  steps: [Step<Item>],
-  have: [Item],
-  measure: Measure,
+  problem: Problem<Item>,
   lines: [Line<Item>],
   line: Line<Item>,
 ) {
-  require is_derivation(steps, have, lines), is_priced_to_limit(steps, measure, lines)
-  require follows(steps, have, lines + [line], lines.size)
-  require line.cost == min(true_cost(steps, measure, lines, line), cost_limit)
-  claim is_derivation(steps, have, lines + [line])
-  claim is_priced_to_limit(steps, measure, lines + [line])
+  require problem.is_derivation(lines), is_priced_to_limit(problem, lines)
+  require problem.follows(lines + [line], lines.size)
+  require line.cost == min(problem.true_cost(lines, line), cost_limit)
+  claim problem.is_derivation(lines + [line])
+  claim is_priced_to_limit(problem, lines + [line])
 
   longer = lines + [line]
-  prove every at in 0..lines.size { follows(steps, have, longer, at) } by {
-    prove follows(steps, have, lines, at)
+  prove every at in 0..lines.size { problem.follows(longer, at) } by {
+    prove problem.follows(lines, at)
   }
 
   prove every at in 0..longer.size {
-    true_cost(steps, measure, longer, longer[at]) == true_cost(steps, measure, lines, longer[at])
+    problem.true_cost(longer, longer[at]) == problem.true_cost(lines, longer[at])
   } by {
-    prove follows(steps, have, longer, at)
-    same_inputs(measure, lines, line, longer[at].sources)
+    prove problem.follows(longer, at)
+    same_inputs(problem.measure, lines, line, longer[at].sources)
   }
 }
 
 // If the last line needs all the others, then none of them costs more than it does.
 pub proof fn is_exact_below_limit<Item: Key + Copy + Owned>(
-  steps: [Step<Item>],
-  have: [Item],
-  measure: Measure,
+  problem: Problem<Item>,
   lines: [Line<Item>],
 ) {
-  require is_derivation(steps, have, lines), is_priced_to_limit(steps, measure, lines)
+  require problem.is_derivation(lines), is_priced_to_limit(problem, lines)
   require has_no_spare_lines(lines), lines.last() is some(last) and last.cost < cost_limit
-  claim is_priced(steps, measure, lines)
+  claim problem.is_priced(lines)
 
   prove every at in 0..lines.size { lines[at].cost < cost_limit } by {
-    is_below_limit(steps, have, measure, lines, at)
+    is_below_limit(problem, lines, at)
   }
 }
 
 proof fn is_below_limit<Item: Key + Copy + Owned>(
-  steps: [Step<Item>],
-  have: [Item],
-  measure: Measure,
+  problem: Problem<Item>,
   lines: [Line<Item>],
   at: Int,
 ) {
-  require is_derivation(steps, have, lines), is_priced_to_limit(steps, measure, lines)
+  require problem.is_derivation(lines), is_priced_to_limit(problem, lines)
   require has_no_spare_lines(lines), 0 <= at < lines.size, lines[lines.size - 1].cost < cost_limit
   claim lines[at].cost < cost_limit
   decreases lines.size - at
@@ -127,21 +116,19 @@ proof fn is_below_limit<Item: Key + Copy + Owned>(
   prove every later in at + 1..lines.size {
     if lines[later].sources.any(source => source == at) { lines[at].cost < cost_limit }
   } by {
-    is_below_limit(steps, have, measure, lines, later)
-    prove follows(steps, have, lines, later)
-    costs_at_least_each_input(measure, lines, lines[later].sources)
+    is_below_limit(problem, lines, later)
+    prove problem.follows(lines, later)
+    costs_at_least_each_input(problem.measure, lines, lines[later].sources)
   }
 }
 
 pub proof fn meets_bound<Item: Key + Copy + Owned>(
-  steps: [Step<Item>],
-  have: [Item],
-  measure: Measure,
+  problem: Problem<Item>,
   lines: List<Line<Item>>,
   at: Int,
   bound: Int,
 ) {
-  require is_derivation(steps, have, lines), is_priced(steps, measure, lines)
-  require 0 <= at < lines.size, costs_at_least(steps, have, measure, lines[at].item, bound)
+  require problem.is_derivation(lines), problem.is_priced(lines)
+  require 0 <= at < lines.size, problem.costs_at_least(lines[at].item, bound)
   claim lines[at].cost >= bound
 }

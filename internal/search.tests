@@ -4,7 +4,9 @@ fn step(take inputs: List<Text>, output: Str, cost: Cost) -> Step<Text> {
 
 fn settled(steps: [Step<Text>], target: Text, measure: Measure) -> Text {
   have: List<Text> = ["a"]
-  run(steps, have, target, measure).lines.map(line => "{line.item}={line.cost}").join(" ")
+  run(Problem { steps, have, measure }, target).lines
+    .map(line => "{line.item}={line.cost}")
+    .join(" ")
 }
 
 fn diamond() -> List<Step<Text>> {

@@ -1,6 +1,6 @@
 // Cuts the lines that a search settled down to those that one item needs.
 import ../cheapest { Line, Measure, Step }
-import ../rules { follows, has_no_repeats, has_no_spare_lines, is_derivation, true_cost }
+import ../rules { Problem, has_no_repeats, has_no_spare_lines }
 import ./lemmas { is_priced_to_limit }
 
 // Returns the line at `last` and those that it's made from, in the same order.
@@ -164,28 +164,23 @@ pub spec fn is_excerpt<Item: Key + Copy + Owned>(kept: [Line<Item>], lines: [Lin
 }
 
 pub proof fn is_still_derivation<Item: Key + Copy + Owned>(
-  steps: [Step<Item>],
-  have: [Item],
-  measure: Measure,
+  problem: Problem<Item>,
   lines: [Line<Item>],
   kept: [Line<Item>],
 ) {
-  require is_derivation(steps, have, lines),
-    is_priced_to_limit(steps, measure, lines),
-    is_excerpt(kept, lines)
-  claim is_derivation(steps, have, kept), is_priced_to_limit(steps, measure, kept)
+  require problem.is_derivation(lines), is_priced_to_limit(problem, lines), is_excerpt(kept, lines)
+  claim problem.is_derivation(kept), is_priced_to_limit(problem, kept)
 
   prove every to in 0..kept.size {
     every from in 0..lines.size {
       if is_copy(kept, to, lines, from) {
-        follows(steps, have, kept, to)
-          and true_cost(steps, measure, kept, kept[to])
-            == true_cost(steps, measure, lines, lines[from])
+        problem.follows(kept, to)
+          and problem.true_cost(kept, kept[to]) == problem.true_cost(lines, lines[from])
       }
     }
   } by {
-    prove follows(steps, have, lines, from)
-    lemmas.cheaper_inputs(measure, kept, kept[to].sources, lines, lines[from].sources)
-    lemmas.cheaper_inputs(measure, lines, lines[from].sources, kept, kept[to].sources)
+    prove problem.follows(lines, from)
+    lemmas.cheaper_inputs(problem.measure, kept, kept[to].sources, lines, lines[from].sources)
+    lemmas.cheaper_inputs(problem.measure, lines, lines[from].sources, kept, kept[to].sources)
   }
 }

@@ -1,0 +1,194 @@
+// The search's invariants, and why they make its answers complete and cheapest.
+part of search
+
+// The sources are the lines for the first few inputs.
+spec fn supplies<Item: Key + Copy + Owned>(
+  lines: [Line<Item>],
+  sources: [Size],
+  inputs: [Item],
+) -> Bool {
+  sources.size <= inputs.size
+    and every i, source in sources { source < lines.size and lines[source].item == inputs[i] }
+}
+
+spec fn Agenda.is_fair(self, problem: Problem<Item>, lines: [Line<Item>], offer: Offer) -> Bool {
+  step = problem.steps.get(offer.step) else return false
+  sources = @sources.get(offer.step) else return false
+  sources.size == step.inputs.size
+    and offer.cost == min(step.cost + cost_of_inputs(problem.measure, lines, sources), cost_limit)
+}
+
+// All that the agenda says is true.
+spec fn Agenda.is_sound(self, problem: Problem<Item>, lines: [Line<Item>]) -> Bool {
+  @sources.size == problem.steps.size
+    and (every step in 0..problem.steps.size {
+      supplies(lines, @sources[step], problem.steps[step].inputs)
+    })
+    and (every _, waiters in @waiting {
+      every step in waiters { step < problem.steps.size }
+    })
+    and (every offer in @offers.items() { @is_fair(problem, lines, offer) })
+    and is_heap(@offers.items(), is_better)
+}
+
+proof fn stays_sound<Item: Key + Copy + Owned>(
+  agenda: Agenda<Item>,
+  problem: Problem<Item>,
+  lines: [Line<Item>],
+  line: Line<Item>,
+) {
+  require agenda.is_sound(problem, lines)
+  claim agenda.is_sound(problem, lines + [line])
+
+  prove every offer in agenda.offers.items() { agenda.is_fair(problem, lines + [line], offer) } by {
+    prove supplies(lines, agenda.sources[offer.step], problem.steps[offer.step].inputs)
+    lemmas.same_inputs(problem.measure, lines, line, agenda.sources[offer.step])
+  }
+}
+
+spec fn Agenda.is_ready(self, problem: Problem<Item>, step: Int) -> Bool {
+  @sources.get(step) is some(sources) and problem.steps.get(step)?.inputs.size == sources.size
+}
+
+// The step isn't forgotten: it's waiting for its next input, or it's on offer, or its output is
+// settled.
+spec fn Agenda.tracks(self, problem: Problem<Item>, settled: Settled<Item>, step: Int) -> Bool {
+  if not (0 <= step < problem.steps.size and step < @sources.size) { return false }
+  if problem.steps[step].inputs.get(@sources[step].size) is some(input) {
+    @waiting.get(input) is some(waiters) and any waiter in waiters { waiter == step }
+  } else {
+    settled.positions.has(problem.steps[step].output)
+      or any offer in @offers.items() { offer.step == step }
+  }
+}
+
+// No step is forgotten, and none waits for an item that's already settled.
+spec fn Agenda.is_complete(self, problem: Problem<Item>, settled: Settled<Item>) -> Bool {
+  (every step in 0..problem.steps.size { @tracks(problem, settled, step) })
+    and every item: Item { not (@waiting.has(item) and settled.positions.has(item)) }
+}
+
+proof fn all_can_be_made<Item: Key + Copy + Owned>(problem: Problem<Item>, settled: Settled<Item>) {
+  require problem.is_derivation(settled.lines)
+  claim every item: Item {
+    if settled.positions.has(item) { problem.can_make(item) }
+  }
+}
+
+// Once the offers have run out, all that can be made is settled.
+proof fn nothing_is_left<Item: Key + Copy + Owned>(
+  agenda: Agenda<Item>,
+  problem: Problem<Item>,
+  settled: Settled<Item>,
+) {
+  require agenda.is_complete(problem, settled), agenda.offers.items().size == 0
+  require every item in problem.have { settled.positions.has(item) }
+  claim every item: Item {
+    if problem.can_make(item) { settled.positions.has(item) }
+  }
+
+  prove every other: List<Line<Item>> {
+    every at in 0..other.size {
+      if problem.is_derivation(other) { settled.positions.has(other[at].item) }
+    }
+  } by {
+    line_is_settled(agenda, problem, settled, other, at)
+  }
+}
+
+proof fn line_is_settled<Item: Key + Copy + Owned>(
+  agenda: Agenda<Item>,
+  problem: Problem<Item>,
+  settled: Settled<Item>,
+  other: [Line<Item>],
+  at: Int,
+) {
+  require agenda.is_complete(problem, settled), agenda.offers.items().size == 0
+  require every item in problem.have { settled.positions.has(item) }
+  require problem.is_derivation(other), 0 <= at < other.size
+  claim settled.positions.has(other[at].item)
+  decreases at
+
+  prove problem.follows(other, at)
+
+  if other[at].step is some(step) {
+    prove agenda.tracks(problem, settled, step)
+    if other[at].sources.get(agenda.sources[step].size) is some(source) {
+      line_is_settled(agenda, problem, settled, other, source)
+    }
+  }
+}
+
+pub spec fn are_cheapest<Item: Key + Copy + Owned>(
+  problem: Problem<Item>,
+  lines: [Line<Item>],
+) -> Bool {
+  every line in lines { problem.costs_at_least(line.item, line.cost) }
+}
+
+// An item that isn't settled can't be made for less than the best offer.
+proof fn nothing_is_cheaper<Item: Key + Copy + Owned>(
+  agenda: Agenda<Item>,
+  problem: Problem<Item>,
+  settled: Settled<Item>,
+  item: Item,
+  best: Cost,
+) {
+  require agenda.is_sound(problem, settled.lines), agenda.is_complete(problem, settled)
+  require every given in problem.have { settled.positions.has(given) }
+  require are_cheapest(problem, settled.lines)
+  require every offer in agenda.offers.items() { offer.cost >= best }
+  require not settled.positions.has(item)
+  claim problem.costs_at_least(item, best)
+
+  prove every other: List<Line<Item>> {
+    every at in 0..other.size {
+      if problem.is_derivation(other) and problem.is_priced(other) and other[at].item == item {
+        other[at].cost >= best
+      }
+    }
+  } by {
+    line_is_no_cheaper(agenda, problem, settled, best, other, at)
+  }
+}
+
+proof fn line_is_no_cheaper<Item: Key + Copy + Owned>(
+  agenda: Agenda<Item>,
+  problem: Problem<Item>,
+  settled: Settled<Item>,
+  best: Cost,
+  other: List<Line<Item>>,
+  at: Size,
+) {
+  require agenda.is_sound(problem, settled.lines), agenda.is_complete(problem, settled)
+  require every given in problem.have { settled.positions.has(given) }
+  require are_cheapest(problem, settled.lines)
+  require every offer in agenda.offers.items() { offer.cost >= best }
+  require problem.is_derivation(other), problem.is_priced(other)
+  require at < other.size, not settled.positions.has(other[at].item)
+  claim other[at].cost >= best
+  decreases at
+
+  prove problem.follows(other, at)
+
+  if other[at].step is some(step) {
+    prove agenda.tracks(problem, settled, step)
+    found = agenda.sources[step]
+    if other[at].sources.get(found.size) is some(source) {
+      // The step is waiting for an input that isn't settled either, and costs at least what that
+      // does.
+      line_is_no_cheaper(agenda, problem, settled, best, other, source)
+      lemmas.costs_at_least_each_input(problem.measure, other, other[at].sources)
+    } else {
+      // The step is on offer, at the price of the cheapest inputs that there are.
+      prove supplies(settled.lines, found, problem.steps[step].inputs)
+      prove every i in 0..found.size {
+        settled.lines[found[i]].cost <= other[other[at].sources[i]].cost
+      } by {
+        lemmas.meets_bound(problem, other, other[at].sources[i], settled.lines[found[i]].cost)
+      }
+
+      lemmas.cheaper_inputs(problem.measure, settled.lines, found, other, other[at].sources)
+    }
+  }
+}
