@@ -50,12 +50,15 @@ pub spec fn cost_of_inputs<Item: Owned>(
   }
 }
 
+// Stands for lines of any length, even more than a program could hold.
+pub spec data Candidate<Item: Owned> { lines: [Line<Item>] }
+
 // Some derivation has the item, whatever it costs.
 pub spec fn Problem.can_make(self, item: Item) -> Bool {
   opaque
 
-  any lines: List<Line<Item>> {
-    @is_derivation(lines) and lines.any(line => line.item == item)
+  any other: Candidate<Item> {
+    @is_derivation(other.lines) and other.lines.any(line => line.item == item)
   }
 }
 
@@ -63,9 +66,9 @@ pub spec fn Problem.can_make(self, item: Item) -> Bool {
 pub spec fn Problem.costs_at_least(self, item: Item, cost: Int) -> Bool {
   opaque
 
-  every lines: List<Line<Item>> {
-    if @is_derivation(lines) and @is_priced(lines) {
-      every line in lines {
+  every other: Candidate<Item> {
+    if @is_derivation(other.lines) and @is_priced(other.lines) {
+      every line in other.lines {
         if line.item == item { line.cost >= cost }
       }
     }

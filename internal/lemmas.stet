@@ -1,6 +1,6 @@
 // Facts about derivations that several proofs use.
 import ../cheapest { Line, Measure, Step, cost_limit }
-import ../rules { Problem, cost_of_inputs, has_no_spare_lines }
+import ../rules { Candidate, Problem, cost_of_inputs, has_no_spare_lines }
 
 // Each line states its true cost, or cost_limit if that's less.
 pub spec fn is_priced_to_limit<Item: Key + Copy + Owned>(
@@ -124,11 +124,14 @@ proof fn is_below_limit<Item: Key + Copy + Owned>(
 
 pub proof fn meets_bound<Item: Key + Copy + Owned>(
   problem: Problem<Item>,
-  lines: List<Line<Item>>,
+  lines: [Line<Item>],
   at: Int,
   bound: Int,
 ) {
   require problem.is_derivation(lines), problem.is_priced(lines)
   require 0 <= at < lines.size, problem.costs_at_least(lines[at].item, bound)
   claim lines[at].cost >= bound
+
+  other = Candidate { lines }
+  prove other.lines[at].cost >= bound
 }

@@ -6,7 +6,7 @@
 part search_proof
 
 import ../cheapest { Cost, Line, Measure, Step, cost_limit }
-import ../rules { Problem, cost_of_inputs }
+import ../rules { Candidate, Problem, cost_of_inputs }
 import ./lemmas { is_priced_to_limit }
 
 // The items that are settled, cheapest first, and the position of each one's line. A cost of

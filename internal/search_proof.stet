@@ -73,6 +73,9 @@ proof fn all_can_be_made<Item: Key + Copy + Owned>(problem: Problem<Item>, settl
   claim every item: Item {
     if settled.positions.has(item) { problem.can_make(item) }
   }
+
+  witness = Candidate { lines: settled.lines }
+  prove problem.is_derivation(witness.lines)
 }
 
 // Once the offers have run out, all that can be made is settled.
@@ -87,12 +90,12 @@ proof fn nothing_is_left<Item: Key + Copy + Owned>(
     if problem.can_make(item) { settled.positions.has(item) }
   }
 
-  prove every other: List<Line<Item>> {
-    every at in 0..other.size {
-      if problem.is_derivation(other) { settled.positions.has(other[at].item) }
+  prove every other: Candidate<Item> {
+    every at in 0..other.lines.size {
+      if problem.is_derivation(other.lines) { settled.positions.has(other.lines[at].item) }
     }
   } by {
-    line_is_settled(agenda, problem, settled, other, at)
+    line_is_settled(agenda, problem, settled, other.lines, at)
   }
 }
 
@@ -141,14 +144,16 @@ proof fn nothing_is_cheaper<Item: Key + Copy + Owned>(
   require not settled.positions.has(item)
   claim problem.costs_at_least(item, best)
 
-  prove every other: List<Line<Item>> {
-    every at in 0..other.size {
-      if problem.is_derivation(other) and problem.is_priced(other) and other[at].item == item {
-        other[at].cost >= best
+  prove every other: Candidate<Item> {
+    every at in 0..other.lines.size {
+      if problem.is_derivation(other.lines)
+          and problem.is_priced(other.lines)
+          and other.lines[at].item == item {
+        other.lines[at].cost >= best
       }
     }
   } by {
-    line_is_no_cheaper(agenda, problem, settled, best, other, at)
+    line_is_no_cheaper(agenda, problem, settled, best, other.lines, at)
   }
 }
 
@@ -157,15 +162,15 @@ proof fn line_is_no_cheaper<Item: Key + Copy + Owned>(
   problem: Problem<Item>,
   settled: Settled<Item>,
   best: Cost,
-  other: List<Line<Item>>,
-  at: Size,
+  other: [Line<Item>],
+  at: Int,
 ) {
   require agenda.is_sound(problem, settled.lines), agenda.is_complete(problem, settled)
   require every given in problem.have { settled.positions.has(given) }
   require are_cheapest(problem, settled.lines)
   require every offer in agenda.offers.items() { offer.cost >= best }
   require problem.is_derivation(other), problem.is_priced(other)
-  require at < other.size, not settled.positions.has(other[at].item)
+  require 0 <= at < other.size, not settled.positions.has(other[at].item)
   claim other[at].cost >= best
   decreases at
 
