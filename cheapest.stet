@@ -91,11 +91,16 @@ pub fn find<Item: Key + Copy + Owned>(
 
   claim if fails { asked.costs_at_least(target, cost_limit) }
   claim (succeeds and result is :blocked(_)) == not asked.can_make(target)
+  claim if succeeds and result is :blocked(found) {
+    (every blocked in found.steps { asked.is_blocked(blocked) })
+      and asked.traces_back(target, found.steps)
+      and asked.has_dead_ends(target, found)
+  }
 
   problem = Problem { steps, have, measure }
   found = search.run(problem, target)
   position = found.positions.get(target)
-    else return :blocked(blockage.explain(steps, target, found.positions))
+    else return :blocked(blockage.explain(problem, target, found.positions))
 
   cost = found.lines[position].cost
   if cost == cost_limit { fail TooCostly {} }

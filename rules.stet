@@ -2,7 +2,7 @@
 
 pub module
 
-import ./cheapest { Line, Measure, Step }
+import ./cheapest { Blockage, BlockedStep, Line, Measure, Step }
 
 // What `find` is given, apart from its target.
 pub data Problem<Item: Key + Copy + Owned> { steps: [Step<Item>], have: [Item], measure: Measure }
@@ -86,5 +86,44 @@ pub spec fn has_no_repeats<Item: Key + Copy + Owned>(lines: [Line<Item>]) -> Boo
 pub spec fn has_no_spare_lines<Item: Key + Copy + Owned>(lines: [Line<Item>]) -> Bool {
   every at in 0..lines.size - 1 {
     any later in at + 1..lines.size { lines[later].sources.any(source => source == at) }
+  }
+}
+
+// The step lacks something, and `missing` has just those of its inputs that can't be made.
+pub spec fn Problem.is_blocked(self, blocked: BlockedStep<Item>) -> Bool {
+  step = @steps.get(blocked.step) else return false
+  blocked.missing.size > 0 and every item: Item {
+    blocked.missing.has(item) == (step.inputs.has(item) and not @can_make(item))
+  }
+}
+
+// The item is the target, or one of the first `count` blocked steps lacks it.
+pub spec fn is_wanted<Item: Key + Copy + Owned>(
+  item: Item,
+  target: Item,
+  blocked: [BlockedStep<Item>],
+  count: Int,
+) -> Bool {
+  item == target or any at in 0..min(count, blocked.size) { blocked[at].missing.has(item) }
+}
+
+// Each blocked step makes the target or what an earlier one lacks, and no such step is left out.
+pub spec fn Problem.traces_back(self, target: Item, blocked: [BlockedStep<Item>]) -> Bool {
+  (every at in 0..blocked.size {
+    @steps.get(blocked[at].step) is some(step) and is_wanted(step.output, target, blocked, at)
+  })
+    and every position, step in @steps {
+      if is_wanted(step.output, target, blocked, blocked.size) {
+        any listed in blocked { listed.step == position }
+      }
+    }
+}
+
+// The dead ends are the wanted items that no step makes.
+pub spec fn Problem.has_dead_ends(self, target: Item, blockage: Blockage<Item>) -> Bool {
+  every item: Item {
+    blockage.dead_ends.has(item)
+      == (is_wanted(item, target, blockage.steps, blockage.steps.size)
+        and every step in @steps { step.output != item })
   }
 }

@@ -1,20 +1,45 @@
 // Works back from a target that's out of reach, to find what's in its way.
 import ../cheapest { Blockage, BlockedStep, Step }
+import ../rules { Problem, is_wanted }
 
 // `settled` has every item that can be made, and the target isn't among them.
 pub fn explain<Item: Key + Copy + Owned>(
-  steps: [Step<Item>],
+  problem: Problem<Item>,
   target: Item,
   settled: Map<Item, Size>,
 ) -> Blockage<Item> {
-  makers = steps_by_output(steps)
+  proved require not settled.has(target)
+  proved require every item: Item { settled.has(item) == problem.can_make(item) }
+  proved require every step in problem.steps {
+    settled.has(step.output) or any input in step.inputs { not settled.has(input) }
+  }
+
+  claim every blocked in result.steps { problem.is_blocked(blocked) }
+  claim problem.traces_back(target, result.steps)
+  claim problem.has_dead_ends(target, result)
+
+  makers = steps_by_output(problem.steps)
   var wanted = Set<Item>(), blocked = List<BlockedStep<Item>>(), done = 0
   wanted.add(target)
   while done < wanted.size {
+    invariant 0 <= done <= wanted.size
+    invariant is_trail(problem, target, wanted, blocked)
+    invariant lists_makers(problem.steps, wanted, done, blocked)
+
+    spec item = wanted.items()[done].key
     if makers.get(wanted.key_at(done)) is some(candidates) {
-      for step in candidates {
-        missing = missing_inputs(steps[step], settled)
+      for at, step in candidates {
+        invariant done < wanted.size and wanted.items()[done].key == item
+        invariant is_trail(problem, target, wanted, blocked)
+        invariant lists_makers(problem.steps, wanted, done, blocked)
+        invariant every earlier in 0..at { lists(blocked, candidates[earlier]) }
+
+        missing = missing_inputs(problem.steps[step], settled)
+        spec before = wanted
+        prove problem.steps[step].output == item and wanted.has(item) and not settled.has(item)
+        prove problem.is_blocked(BlockedStep { step, missing })
         wanted.extend(missing)
+        proof trail_grows(problem, target, before, wanted, blocked, BlockedStep { step, missing })
         blocked.push(BlockedStep { step, missing })
       }
     }
@@ -22,10 +47,28 @@ pub fn explain<Item: Key + Copy + Owned>(
     done += 1
   }
 
-  Blockage { steps: blocked, dead_ends: wanted.keys().filter(item => not makers.has(item)) }
+  proof trail_is_complete(problem, target, wanted, blocked)
+  dead_ends = wanted.keys().filter(item => not makers.has(item))
+  prove every item: Item {
+    dead_ends.has(item) == (wanted.has(item) and not makers.has(item))
+  }
+
+  Blockage { steps: blocked, dead_ends }
 }
 
 fn steps_by_output<Item: Key + Copy + Owned>(steps: [Step<Item>]) -> Map<Item, List<Size>> {
+  claim every at, step in steps {
+    result.get(step.output) is some(makers) and any maker in makers { maker == at }
+  }
+
+  claim every item, makers in result {
+    makers.size > 0 and every maker in makers { maker < steps.size and steps[maker].output == item }
+  }
+
+  claim every item: Item {
+    result.has(item) == any step in steps { step.output == item }
+  }
+
   var makers = Map<Item, List<Size>>()
   for at, step in steps { makers.get_or_insert(step.output, []).push(at) }
   makers
@@ -35,5 +78,89 @@ fn missing_inputs<Item: Key + Copy + Owned>(
   step: Step<Item>,
   settled: Map<Item, Size>,
 ) -> List<Item> {
+  claim every item: Item {
+    result.has(item) == (step.inputs.has(item) and not settled.has(item))
+  }
+
   Set.of(step.inputs.filter(input => not settled.has(input))).into_list()
+}
+
+spec fn lists<Item: Owned>(blocked: [BlockedStep<Item>], step: Int) -> Bool {
+  any listed in blocked { listed.step == step }
+}
+
+// Every step that makes one of the first `count` wanted items is listed.
+spec fn lists_makers<Item: Key + Copy + Owned>(
+  steps: [Step<Item>],
+  wanted: Set<Item>,
+  count: Int,
+  blocked: [BlockedStep<Item>],
+) -> Bool {
+  every at in 0..min(count, wanted.size) {
+    every position, step in steps {
+      if step.output == wanted.items()[at].key { lists(blocked, position) }
+    }
+  }
+}
+
+// All that has been found so far is really in the target's way.
+spec fn is_trail<Item: Key + Copy + Owned>(
+  problem: Problem<Item>,
+  target: Item,
+  wanted: Set<Item>,
+  blocked: [BlockedStep<Item>],
+) -> Bool {
+  (every item: Item {
+    wanted.has(item) == is_wanted(item, target, blocked, blocked.size)
+  })
+    and (every item: Item { not (wanted.has(item) and problem.can_make(item)) })
+    and (every listed in blocked { problem.is_blocked(listed) })
+    and every at in 0..blocked.size {
+      problem.steps.get(blocked[at].step) is some(step)
+        and is_wanted(step.output, target, blocked, at)
+    }
+}
+
+proof fn trail_grows<Item: Key + Copy + Owned>(
+  problem: Problem<Item>,
+  target: Item,
+  before: Set<Item>,
+  after: Set<Item>,
+  blocked: [BlockedStep<Item>],
+  next: BlockedStep<Item>,
+) {
+  require is_trail(problem, target, before, blocked), problem.is_blocked(next)
+  require before.has(problem.steps[next.step].output)
+  require every item: Item {
+    after.has(item) == (before.has(item) or next.missing.has(item))
+  }
+
+  claim is_trail(problem, target, after, blocked + [next])
+
+  longer = blocked + [next]
+  prove every item: Item {
+    every count in 0..=blocked.size {
+      is_wanted(item, target, longer, count) == is_wanted(item, target, blocked, count)
+    }
+  }
+
+  prove every item: Item {
+    is_wanted(item, target, longer, longer.size)
+      == (is_wanted(item, target, blocked, blocked.size) or longer[blocked.size].missing.has(item))
+  }
+}
+
+proof fn trail_is_complete<Item: Key + Copy + Owned>(
+  problem: Problem<Item>,
+  target: Item,
+  wanted: Set<Item>,
+  blocked: [BlockedStep<Item>],
+) {
+  require is_trail(problem, target, wanted, blocked),
+    lists_makers(problem.steps, wanted, wanted.size, blocked)
+  claim problem.traces_back(target, blocked)
+
+  prove every position, step in problem.steps {
+    if wanted.has(step.output) { lists(blocked, position) }
+  }
 }

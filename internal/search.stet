@@ -48,6 +48,11 @@ pub fn run<Item: Key + Copy + Owned>(problem: Problem<Item>, target: Item) -> Se
     if problem.can_make(item) { result.positions.has(item) }
   }
 
+  claim result.positions.has(target) or every step in problem.steps {
+    result.positions.has(step.output)
+      or any input in step.inputs { not result.positions.has(input) }
+  }
+
   var settled = Settled.at_start(problem.have)
   var agenda = Agenda.new(problem, settled)
   while not settled.positions.has(target) {

@@ -90,6 +90,18 @@ proof fn nothing_is_left<Item: Key + Copy + Owned>(
     if problem.can_make(item) { settled.positions.has(item) }
   }
 
+  claim every step in problem.steps {
+    settled.positions.has(step.output)
+      or any input in step.inputs { not settled.positions.has(input) }
+  }
+
+  prove every at, step in problem.steps {
+    settled.positions.has(step.output)
+      or any input in step.inputs { not settled.positions.has(input) }
+  } by {
+    prove agenda.tracks(problem, settled, at)
+  }
+
   prove every other: Candidate<Item> {
     every at in 0..other.lines.size {
       if problem.is_derivation(other.lines) { settled.positions.has(other.lines[at].item) }
