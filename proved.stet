@@ -1,0 +1,67 @@
+// A law about two calls of `find`. This file is only here for its proofs, and users can't import
+// it.
+import ./cheapest { Line, Measure, Step }
+import ./internal/lemmas
+import ./rules { Candidate, Problem }
+
+// `more` has all of `steps`, in any order, and may have any others.
+pub fn adding_steps_never_raises_a_cost(
+  steps: [Step<Text>],
+  more: [Step<Text>],
+  have: [Text],
+  target: Text,
+  measure: Measure,
+) -> Bool {
+  proved require every step in steps { more.has(step) }
+  claim result
+
+  // If the target was blocked or too costly, there's no cost to raise.
+  first = cheapest.find(steps, have, target, measure) catch _ { return true }
+  :made(before) = first else return true
+
+  // The old derivation still works, so it's among those that the second answer has to beat.
+  spec larger = Problem { steps: more, have, measure }
+  spec other = Candidate { lines: renumbered(before.lines, steps, more) }
+  spec last = other.lines.size - 1
+  proof carries_over(Problem { steps, have, measure }, more, before.lines)
+  prove other.lines[last].item == target and other.lines[last].cost == before.cost
+  prove larger.can_make(target)
+
+  second = cheapest.find(more, have, target, measure) catch _ {
+    proof lemmas.meets_bound(larger, other.lines, last, cheapest.cost_limit)
+    return false
+  }
+
+  :made(after) = second else return false
+  proof lemmas.meets_bound(larger, other.lines, last, after.cost)
+  after.cost <= before.cost
+}
+
+// The same lines, with each step's position looked up in `more`.
+spec fn renumbered(lines: [Line<Text>], steps: [Step<Text>], more: [Step<Text>]) -> [Line<Text>] {
+  lines.map(line => Line { ..line, step: new_position(line.step, steps, more) })
+}
+
+spec fn new_position(position: Size?, steps: [Step<Text>], more: [Step<Text>]) -> Size? {
+  step = try steps.get(try position)
+  Size.of(try more.find_where(other => other == step))
+}
+
+proof fn carries_over(problem: Problem<Text>, more: [Step<Text>], lines: [Line<Text>]) {
+  spec larger = Problem { ..problem, steps: more }
+  spec moved = renumbered(lines, problem.steps, more)
+
+  require more.size <= 1 << 48, every step in problem.steps { more.has(step) }
+  require problem.is_derivation(lines), problem.is_priced(lines)
+
+  claim larger.is_derivation(moved), larger.is_priced(moved)
+
+  prove every at in 0..lines.size {
+    larger.follows(moved, at)
+      and larger.true_cost(moved, moved[at]) == problem.true_cost(lines, lines[at])
+  } by {
+    prove problem.follows(lines, at)
+    lemmas.cheaper_inputs(problem.measure, lines, lines[at].sources, moved, lines[at].sources)
+    lemmas.cheaper_inputs(problem.measure, moved, lines[at].sources, lines, lines[at].sources)
+  }
+}
