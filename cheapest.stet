@@ -2,6 +2,8 @@
 
 pub module
 
+must not panic
+
 import ./internal/blockage
 import ./internal/lemmas
 import ./internal/search
@@ -96,6 +98,8 @@ pub fn find<Item: Key + Copy + Owned>(
       and asked.traces_back(target, found.steps)
       and asked.has_dead_ends(target, found)
   }
+
+  claim terminates
 
   problem = Problem { steps, have, measure }
   found = search.run(problem, target)

@@ -25,11 +25,13 @@ pub fn explain<Item: Key + Copy + Owned>(
     invariant 0 <= done <= wanted.size
     invariant is_trail(problem, target, wanted, blocked)
     invariant lists_makers(problem.steps, wanted, done, blocked)
+    decreases (steps_left(problem.steps, wanted, done), wanted.size - done)
 
+    spec at_first = wanted
     spec item = wanted.items()[done].key
     if makers.get(wanted.key_at(done)) is some(candidates) {
       for at, step in candidates {
-        invariant done < wanted.size and wanted.items()[done].key == item
+        invariant at_first.items().is_prefix_of(wanted.items())
         invariant is_trail(problem, target, wanted, blocked)
         invariant lists_makers(problem.steps, wanted, done, blocked)
         invariant every earlier in 0..at { lists(blocked, candidates[earlier]) }
@@ -44,6 +46,7 @@ pub fn explain<Item: Key + Copy + Owned>(
       }
     }
 
+    proof fewer_steps_left(problem.steps, at_first, wanted, done)
     done += 1
   }
 
@@ -162,5 +165,46 @@ proof fn trail_is_complete<Item: Key + Copy + Owned>(
 
   prove every position, step in problem.steps {
     if wanted.has(step.output) { lists(blocked, position) }
+  }
+}
+
+spec fn is_among_first<Item: Key + Copy + Owned>(
+  wanted: Set<Item>,
+  count: Int,
+  item: Item,
+) -> Bool {
+  any at in 0..min(count, wanted.size) { wanted.items()[at].key == item }
+}
+
+// Counts the steps that aren't for one of the first `count` wanted items.
+spec fn steps_left<Item: Key + Copy + Owned>(
+  steps: [Step<Item>],
+  wanted: Set<Item>,
+  count: Int,
+) -> Int {
+  opaque
+
+  claim result >= 0
+
+  steps.count(step => not is_among_first(wanted, count, step.output))
+}
+
+// More items are only wanted after some steps have been dealt with, so the trail comes to an end.
+proof fn fewer_steps_left<Item: Key + Copy + Owned>(
+  steps: [Step<Item>],
+  before: Set<Item>,
+  after: Set<Item>,
+  done: Int,
+) {
+  require 0 <= done < before.size, before.items().is_prefix_of(after.items())
+  claim steps_left(steps, after, done + 1) <= steps_left(steps, before, done)
+  claim if any step in steps { step.output == before.items()[done].key } {
+    steps_left(steps, after, done + 1) < steps_left(steps, before, done)
+  }
+
+  prove not is_among_first(before, done, before.items()[done].key)
+  prove is_among_first(after, done + 1, before.items()[done].key)
+  prove every step in steps {
+    if is_among_first(before, done, step.output) { is_among_first(after, done + 1, step.output) }
   }
 }

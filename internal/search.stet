@@ -62,6 +62,10 @@ pub fn run<Item: Key + Copy + Owned>(problem: Problem<Item>, target: Item) -> Se
     invariant agenda.is_complete(problem, settled)
     invariant are_cheapest(problem, settled.lines)
     invariant every item in problem.have { settled.positions.has(item) }
+    decreases (
+      problem.steps.count(step => not settled.positions.has(step.output)),
+      agenda.offers.size,
+    )
 
     spec before = agenda
     offer = agenda.offers.pop(is_better) else {

@@ -102,6 +102,7 @@ fn mark_needed<Item: Key + Copy + Owned>(lines: [Line<Item>], last: Size) -> Lis
 }
 
 fn mark_all(edit marks: List<Bool>, positions: [Size]) {
+  proved require every position in positions { position < marks.size }
   claim marks.size == old marks.size
   claim every at in 0..marks.size {
     marks[at] == ((old marks)[at] or positions.any(position => position == at))
