@@ -2,7 +2,7 @@
 // it.
 import ./cheapest { Line, Measure, Step }
 import ./internal/lemmas
-import ./rules { Candidate, Problem }
+import ./rules { Problem }
 
 // `more` has all of `steps`, in any order, and may have any others.
 pub fn adding_steps_never_raises_a_cost(
@@ -19,21 +19,12 @@ pub fn adding_steps_never_raises_a_cost(
   first = cheapest.find(steps, have, target, measure) catch _ { return true }
   :made(before) = first else return true
 
-  // The old derivation still works, so it's among those that the second answer has to beat.
-  spec larger = Problem { steps: more, have, measure }
-  spec other = Candidate { lines: renumbered(before.lines, steps, more) }
-  spec last = other.lines.size - 1
+  // The old derivation still works, so it's among those that the second answer has to match.
   proof carries_over(Problem { steps, have, measure }, more, before.lines)
-  prove other.lines[last].item == target and other.lines[last].cost == before.cost
-  prove larger.can_make(target)
 
-  second = cheapest.find(more, have, target, measure) catch _ {
-    proof lemmas.meets_bound(larger, other.lines, last, cheapest.cost_limit)
-    return false
-  }
+  second = cheapest.find(more, have, target, measure) catch _ { return false }
 
   :made(after) = second else return false
-  proof lemmas.meets_bound(larger, other.lines, last, after.cost)
   after.cost <= before.cost
 }
 
@@ -60,8 +51,6 @@ proof fn carries_over(problem: Problem<Text>, more: [Step<Text>], lines: [Line<T
     larger.follows(moved, at)
       and larger.true_cost(moved, moved[at]) == problem.true_cost(lines, lines[at])
   } by {
-    prove problem.follows(lines, at)
     lemmas.cheaper_inputs(problem.measure, lines, lines[at].sources, moved, lines[at].sources)
-    lemmas.cheaper_inputs(problem.measure, moved, lines[at].sources, lines, lines[at].sources)
   }
 }

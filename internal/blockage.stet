@@ -139,18 +139,6 @@ proof fn trail_grows<Item: Key + Copy + Owned>(
   }
 
   claim is_trail(problem, target, after, blocked + [next])
-
-  longer = blocked + [next]
-  prove every item: Item {
-    every count in 0..=blocked.size {
-      is_wanted(item, target, longer, count) == is_wanted(item, target, blocked, count)
-    }
-  }
-
-  prove every item: Item {
-    is_wanted(item, target, longer, longer.size)
-      == (is_wanted(item, target, blocked, blocked.size) or longer[blocked.size].missing.has(item))
-  }
 }
 
 proof fn trail_is_complete<Item: Key + Copy + Owned>(
@@ -200,11 +188,5 @@ proof fn fewer_steps_left<Item: Key + Copy + Owned>(
   claim steps_left(steps, after, done + 1) <= steps_left(steps, before, done)
   claim if any step in steps { step.output == before.items()[done].key } {
     steps_left(steps, after, done + 1) < steps_left(steps, before, done)
-  }
-
-  prove not is_among_first(before, done, before.items()[done].key)
-  prove is_among_first(after, done + 1, before.items()[done].key)
-  prove every step in steps {
-    if is_among_first(before, done, step.output) { is_among_first(after, done + 1, step.output) }
   }
 }

@@ -1,6 +1,6 @@
 // Facts about derivations that several proofs use.
 import ../cheapest { Line, Measure, Step, cost_limit }
-import ../rules { Candidate, Problem, cost_of_inputs, has_no_spare_lines }
+import ../rules { Problem, cost_of_inputs, has_no_spare_lines }
 
 // Each line states its true cost, or cost_limit if that's less.
 pub spec fn is_priced_to_limit<Item: Key + Copy + Owned>(
@@ -50,20 +50,6 @@ pub proof fn costs_at_least_each_input<Item: Key + Copy + Owned>(
   }
 }
 
-// A new line doesn't change what earlier lines cost as inputs.
-pub proof fn same_inputs<Item: Key + Copy + Owned>(
-  measure: Measure,
-  lines: [Line<Item>],
-  line: Line<Item>,
-  sources: [Size],
-) {
-  require every source in sources { source < lines.size }
-  claim cost_of_inputs(measure, lines + [line], sources) == cost_of_inputs(measure, lines, sources)
-
-  cheaper_inputs(measure, lines, sources, lines + [line], sources)
-  cheaper_inputs(measure, lines + [line], sources, lines, sources)
-}
-
 // A derivation can be extended by a line that follows from it.
 pub proof fn one_more_line<Item: Key + Copy + Owned>(
   problem: Problem<Item>,
@@ -77,15 +63,9 @@ pub proof fn one_more_line<Item: Key + Copy + Owned>(
   claim is_priced_to_limit(problem, lines + [line])
 
   longer = lines + [line]
-  prove every at in 0..lines.size { problem.follows(longer, at) } by {
-    prove problem.follows(lines, at)
-  }
 
   prove every at in 0..longer.size {
     problem.true_cost(longer, longer[at]) == problem.true_cost(lines, longer[at])
-  } by {
-    prove problem.follows(longer, at)
-    same_inputs(problem.measure, lines, line, longer[at].sources)
   }
 }
 
@@ -117,21 +97,6 @@ proof fn is_below_limit<Item: Key + Copy + Owned>(
     if lines[later].sources.any(source => source == at) { lines[at].cost < cost_limit }
   } by {
     is_below_limit(problem, lines, later)
-    prove problem.follows(lines, later)
     costs_at_least_each_input(problem.measure, lines, lines[later].sources)
   }
-}
-
-pub proof fn meets_bound<Item: Key + Copy + Owned>(
-  problem: Problem<Item>,
-  lines: [Line<Item>],
-  at: Int,
-  bound: Int,
-) {
-  require problem.is_derivation(lines), problem.is_priced(lines)
-  require 0 <= at < lines.size, problem.costs_at_least(lines[at].item, bound)
-  claim lines[at].cost >= bound
-
-  other = Candidate { lines }
-  prove other.lines[at].cost >= bound
 }

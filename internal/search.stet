@@ -137,16 +137,7 @@ fn Agenda.new(problem: Problem<Item>, settled: Settled<Item>) -> Agenda<Item> {
     offers: Heap(),
   }
 
-  for step in 0..problem.steps.size {
-    invariant agenda.is_sound(problem, settled.lines)
-    invariant every done in 0..step { agenda.tracks(problem, settled, done) }
-    invariant every item: Item {
-      not (agenda.waiting.has(item) and settled.positions.has(item))
-    }
-
-    agenda.advance(problem, settled, step)
-  }
-
+  for step in 0..problem.steps.size { agenda.advance(problem, settled, step) }
   agenda
 }
 
@@ -161,19 +152,11 @@ fn Agenda.wake(edit self, problem: Problem<Item>, settled: Settled<Item>, item: 
   claim @is_sound(problem, settled.lines), @is_complete(problem, settled)
 
   woken = @waiting.swap_remove(item) else return
-  prove every other in 0..problem.steps.size {
-    @tracks(problem, settled, other) or woken.any(waiter => waiter == other)
-  } by {
-    prove (old self).tracks(problem, settled, other)
-  }
 
   for at, step in woken {
-    invariant @is_sound(problem, settled.lines)
     invariant every other in 0..problem.steps.size {
       @tracks(problem, settled, other) or any later in at..woken.size { woken[later] == other }
     }
-
-    invariant every other: Item { not (@waiting.has(other) and settled.positions.has(other)) }
 
     @advance(problem, settled, step)
   }
@@ -216,9 +199,6 @@ fn gather<Item: Key + Copy + Owned>(
   }
 
   while sources.size < inputs.size {
-    invariant supplies(settled.lines, sources, inputs)
-    invariant if old sources.size == inputs.size { sources == old sources }
-
     position = settled.positions.get(inputs[sources.size]) else return sources.size
     sources.push(position)
   }
@@ -238,9 +218,7 @@ fn price<Item: Key + Copy + Owned>(
   claim result == min(own + cost_of_inputs(measure, lines, sources), cost_limit)
 
   var combined: Cost = 0
-  for at, source in sources {
-    invariant combined == min(cost_of_inputs(measure, lines, sources[..at]), cost_limit)
-
+  for source in sources {
     combined = match measure {
       :sum => combined.saturating_add(lines[source].cost)
       :max => max(combined, lines[source].cost)

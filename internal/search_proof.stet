@@ -39,11 +39,6 @@ proof fn stays_sound<Item: Key + Copy + Owned>(
 ) {
   require agenda.is_sound(problem, lines)
   claim agenda.is_sound(problem, lines + [line])
-
-  prove every offer in agenda.offers.items() { agenda.is_fair(problem, lines + [line], offer) } by {
-    prove supplies(lines, agenda.sources[offer.step], problem.steps[offer.step].inputs)
-    lemmas.same_inputs(problem.measure, lines, line, agenda.sources[offer.step])
-  }
 }
 
 spec fn Agenda.is_ready(self, problem: Problem<Item>, step: Int) -> Bool {
@@ -73,9 +68,6 @@ proof fn all_can_be_made<Item: Key + Copy + Owned>(problem: Problem<Item>, settl
   claim every item: Item {
     if settled.positions.has(item) { problem.can_make(item) }
   }
-
-  witness = Candidate { lines: settled.lines }
-  prove problem.is_derivation(witness.lines)
 }
 
 // Once the offers have run out, all that can be made is settled.
@@ -93,13 +85,6 @@ proof fn nothing_is_left<Item: Key + Copy + Owned>(
   claim every step in problem.steps {
     settled.positions.has(step.output)
       or any input in step.inputs { not settled.positions.has(input) }
-  }
-
-  prove every at, step in problem.steps {
-    settled.positions.has(step.output)
-      or any input in step.inputs { not settled.positions.has(input) }
-  } by {
-    prove agenda.tracks(problem, settled, at)
   }
 
   prove every other: Candidate<Item> {
@@ -124,10 +109,7 @@ proof fn line_is_settled<Item: Key + Copy + Owned>(
   claim settled.positions.has(other[at].item)
   decreases at
 
-  prove problem.follows(other, at)
-
   if other[at].step is some(step) {
-    prove agenda.tracks(problem, settled, step)
     if other[at].sources.get(agenda.sources[step].size) is some(source) {
       line_is_settled(agenda, problem, settled, other, source)
     }
@@ -186,10 +168,7 @@ proof fn line_is_no_cheaper<Item: Key + Copy + Owned>(
   claim other[at].cost >= best
   decreases at
 
-  prove problem.follows(other, at)
-
   if other[at].step is some(step) {
-    prove agenda.tracks(problem, settled, step)
     found = agenda.sources[step]
     if other[at].sources.get(found.size) is some(source) {
       // The step is waiting for an input that isn't settled either, and costs at least what that
@@ -199,11 +178,6 @@ proof fn line_is_no_cheaper<Item: Key + Copy + Owned>(
     } else {
       // The step is on offer, at the price of the cheapest inputs that there are.
       prove supplies(settled.lines, found, problem.steps[step].inputs)
-      prove every i in 0..found.size {
-        settled.lines[found[i]].cost <= other[other[at].sources[i]].cost
-      } by {
-        lemmas.meets_bound(problem, other, other[at].sources[i], settled.lines[found[i]].cost)
-      }
 
       lemmas.cheaper_inputs(problem.measure, settled.lines, found, other, other[at].sources)
     }

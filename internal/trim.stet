@@ -42,26 +42,17 @@ pub fn needed_lines<Item: Key + Copy + Owned>(lines: [Line<Item>], last: Size) -
   }
 
   prove every to, from in origins { is_copy(kept, to, lines, from) } by {
-    prove is_moved(kept[to], lines[from], moved_to)
     prove every source in lines[from].sources {
       source < from and is_needed[source] and moved_to[source] < to
     }
   }
 
-  prove moved_to[last] == kept.size - 1
   prove every to in 0..kept.size - 1 {
     any later in to + 1..kept.size { kept[later].sources.any(source => source == to) }
   } by {
     spec from = origins[to]
     prove from < last
     prove is_used(lines, is_needed, from)
-    prove every user in from + 1..last + 1 {
-      if is_needed[user] and lines[user].sources.any(source => source == from) {
-        to < moved_to[user] < kept.size and kept[moved_to[user]].sources.any(source => source == to)
-      }
-    } by {
-      prove is_moved(kept[moved_to[user]], lines[user], moved_to)
-    }
   }
 
   kept
@@ -84,17 +75,6 @@ fn mark_needed<Item: Key + Copy + Owned>(lines: [Line<Item>], last: Size) -> Lis
   var is_needed = List.filled(last + 1, false)
   is_needed[last] = true
   for at in reverse 0..last + 1 {
-    invariant is_needed.size == last + 1 and is_needed[last]
-    invariant every done in at..last + 1 {
-      if is_needed[done] {
-        every source in lines[done].sources { is_needed[source] }
-      }
-    }
-
-    invariant every used in 0..last {
-      if is_needed[used] { is_used(lines, is_needed, used) }
-    }
-
     if is_needed[at] { mark_all(edit is_needed, lines[at].sources) }
   }
 
@@ -180,8 +160,6 @@ pub proof fn is_still_derivation<Item: Key + Copy + Owned>(
       }
     }
   } by {
-    prove problem.follows(lines, from)
     lemmas.cheaper_inputs(problem.measure, kept, kept[to].sources, lines, lines[from].sources)
-    lemmas.cheaper_inputs(problem.measure, lines, lines[from].sources, kept, kept[to].sources)
   }
 }
