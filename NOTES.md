@@ -12,3 +12,10 @@
 4. No derivation is cheaper than the one that I'm given.
 5. Adding a step never raises a cost, or puts a target out of reach.
 6. I'm told that a target is blocked only if there's no way to make it, and what I'm told is missing really is.
+
+## Other rules
+- An item that's in hand is never made by a step, even a free one.
+- The same input always gives the same answer. If two steps make an item at the same cost, the one that's listed first is taken. The exception is a step whose own cost is 0, which can lose a tie because its inputs weren't settled yet.
+- A derivation's lines run from cheapest to dearest.
+- A blockage lists each step, each of a step's missing inputs and each dead end once, nearest the target first.
+- An input that can be made, but only at a cost too large to count, isn't reported as missing.

@@ -76,6 +76,8 @@ pub fn find<Item: Key + Copy + Owned>(
 ) -> Outcome<Item> fails TooCostly {
   spec asked = Problem { steps, have, measure }
 
+  // A derivation can be followed to the target, and states its true cost. The terms are in
+  // rules.stet.
   claim if succeeds and result is :made(derivation) {
     asked.is_derivation(derivation.lines)
       and asked.is_priced(derivation.lines)
@@ -87,11 +89,14 @@ pub fn find<Item: Key + Copy + Owned>(
       and derivation.cost < cost_limit
   }
 
+  // No other derivation is cheaper.
   claim if succeeds and result is :made(derivation) {
     asked.costs_at_least(target, derivation.cost)
   }
 
   claim if fails { asked.costs_at_least(target, cost_limit) }
+
+  // A target is blocked exactly when it can't be made, and the report has just what's in its way.
   claim (succeeds and result is :blocked(_)) == not asked.can_make(target)
   claim if succeeds and result is :blocked(found) {
     (every blocked in found.steps { asked.is_blocked(blocked) })
