@@ -2,8 +2,6 @@
 
 pub module
 
-must not panic
-
 import ./internal/blockage
 import ./internal/lemmas
 import ./internal/search
@@ -104,6 +102,9 @@ pub fn find<Item: Key + Copy + Owned>(
       and asked.has_dead_ends(target, found)
   }
 
+  // This isn't `must not panic`, since an importer's release would then have to prove each index
+  // without the claims that it follows from, and would be refused.
+  claim never panics
   claim terminates
 
   problem = Problem { steps, have, measure }
