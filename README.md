@@ -55,7 +55,7 @@ These hold under both measures, for any steps. They're stated on `find` in cheap
 - `find` always ends, and never panics, given enough memory.
 - Adding steps, anywhere in the list, never raises a target's cost or puts it out of reach (proved.stet).
 
-The proofs are checked for items of Text and, apart from the last, of Int.
+The proofs are checked for items of Text and, apart from the last, of Int. Your program's release checks some of them again for your own type of item, which can add ten seconds the first time.
 
 ## What's only tested
 - Lines come cheapest first, a tie goes to the step that's listed first (NOTES.md has the exception), and a blockage repeats nothing.
