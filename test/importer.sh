@@ -1,0 +1,56 @@
+#!/bin/sh
+# Does what a user would: adds the package to a new program, releases that, and runs it. The
+# package's own gate can pass while an importer's release is refused, since that proves other things.
+set -eu
+
+package=$PWD
+scratch=$(mktemp -d)
+trap 'rm -rf "$scratch"' EXIT
+stet new "$scratch/app" tool empty
+cd "$scratch/app"
+stet add "$package" local/cheapest
+
+# Releases src/main.stet, and compares what it prints with the first argument.
+expect_output() {
+  stet release
+  out/main >"$scratch/printed"
+  printf '%s\n' "$1" | diff -u - "$scratch/printed"
+}
+
+readme_example() { sed -n '/^```stet$/,/^```$/p' "$package/README.md" | grep -v '^```'; }
+
+# Prints each quoted line of the README's sentence that begins with the first argument.
+readme_says() { grep -o "$1 [^.]*" "$package/README.md" | grep -o '`[^`]*`' | tr -d '`'; }
+
+readme_example >src/main.stet
+expect_output "$(readme_says 'This prints')"
+
+readme_example | sed 's/= \["ore"\]$/= []/' >src/main.stet
+expect_output "$(readme_says 'Without the ore, it prints')"
+
+# A release proves parts of the package again for each type of item, so try one of the user's own.
+cat >src/main.stet <<'END'
+import local/cheapest { Cost, Step }
+
+data Image { format: Text, width: Int }
+type Asset = upload | image(Image)
+
+fn main() {
+  thumbnail: Asset = :image(Image { format: "png", width: 64 })
+  have: List<Asset> = [:upload]
+  for seconds in [3, -3] {
+    cost = Cost.of(seconds) else {
+      Console.print("{seconds} isn't a cost")
+      continue
+    }
+
+    steps: List<Step<Asset>> = [Step { inputs: [:upload], output: thumbnail, cost }]
+    match cheapest.find(steps, have, thumbnail, :max) {
+      :made(derivation) => Console.print("made in {derivation.cost}")
+      :blocked(_) => Console.print("blocked")
+    }
+  }
+}
+END
+expect_output "made in 3
+-3 isn't a cost"
