@@ -89,6 +89,26 @@ test "of two steps that tie, the one that's listed first wins" {
   expect steps_taken(derive(steps, "nail", each(Measure.all))) == [2, 0]
 }
 
+test "a tie goes to the first step, however far down the list it is" {
+  first = each(7, 255, 1_000)
+  dearer = List.filled(first, step(["ore"], "nail", 4))
+  tied = List.filled(300, step(["ore"], "nail", 3))
+  expect steps_taken(derive(dearer + tied, "nail", each(Measure.all))) == [first]
+}
+
+test "a free step wins a tie if its inputs are cheaper than its output, or in hand" {
+  from_parts = [step(["nut", "nut"], "clamp", 0), step([], "clamp", 4), step([], "nut", 2)]
+  expect steps_taken(derive(from_parts, "clamp", :sum)) == [2, 0]
+
+  from_ore = [step(["ore"], "dust", 0), step([], "dust", 0)]
+  expect steps_taken(derive(from_ore, "dust", each(Measure.all))) == [0]
+}
+
+test "a free step loses a tie if its input is only settled after its output" {
+  steps = [step(["rod"], "bar", 0), step([], "bar", 5), step([], "rod", 5)]
+  expect steps_taken(derive(steps, "bar", each(Measure.all))) == [1]
+}
+
 // Each level needs two of the one below, so level n costs 2^n when costs are added.
 fn doubling(levels: Int) -> List<Step<Text>> {
   var steps: List<Step<Text>> = [step([], "0", 1)]

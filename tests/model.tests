@@ -1,5 +1,5 @@
 // Compares the package with a model that tries every derivation, in exact arithmetic.
-import cheapest { Blockage, Cost, Derivation, Measure, Step, TooCostly, cost_limit }
+import cheapest { Blockage, Cost, Derivation, Line, Measure, Step, TooCostly, cost_limit }
 import random
 
 // With so few items, generated steps often share inputs and form loops.
@@ -28,6 +28,18 @@ fn Problem.least_cost(self, item: Item, above: List<Item> = []) -> i128? {
   costs.min()
 }
 
+// No step that's listed before the one that was taken makes the line's item as cheaply. A free step
+// is let off if it waits for an input that costs as much as the item.
+fn Problem.check_ties(self, line: Line<Item>, taken: Size) {
+  for rival in @steps[..taken] {
+    if rival.output != line.item { continue }
+    input_costs = rival.inputs.filter_map(input => @least_cost(input))
+    if input_costs.size < rival.inputs.size or @charge(rival, input_costs) > line.cost { continue }
+    expect rival.cost == 0
+    expect rival.inputs.any(input => not @have.has(input) and @least_cost(input) == i128(line.cost))
+  }
+}
+
 fn Problem.check_derivation(self, target: Item, derivation: Derivation<Item>) {
   lines = derivation.lines
   expect lines.last()?.item == target and lines.last()?.cost == derivation.cost
@@ -40,6 +52,7 @@ fn Problem.check_derivation(self, target: Item, derivation: Derivation<Item>) {
       expect @steps[step].output == line.item
       expect @steps[step].inputs == sources.map(source => source.item)
       expect line.cost == @charge(@steps[step], sources.map(source => i128(source.cost)))
+      @check_ties(line, step)
     } else {
       expect @have.has(line.item) and line.cost == 0 and line.sources.is_empty()
     }
@@ -106,6 +119,17 @@ test "every answer agrees with the model, on random recipe books" {
   var rng = random.new(1)
   for _ in 0..1_000 {
     problem = random_problem(edit rng, measure)
+    for target in 0..6 { problem.check(target) }
+  }
+}
+
+// Every step costs 0 or 1, so most items can be made in several ways at the same cost.
+test "every answer agrees with the model, when ties are common" {
+  measure = each(Measure.all)
+  var rng = random.new(3)
+  for _ in 0..500 {
+    var problem = random_problem(edit rng, measure)
+    for edit step in problem.steps { step.cost = rng.below(2) }
     for target in 0..6 { problem.check(target) }
   }
 }
