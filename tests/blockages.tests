@@ -35,6 +35,20 @@ test "blocked steps are traced back from the target, and the rest are left out" 
   expect found.dead_ends == ["hide", "gold", "coal"]
 }
 
+test "the steps and dead ends that are nearest the target come first" {
+  steps = [
+    step(["log"], "coal"),
+    step(["coal", "flux"], "steel"),
+    step(["bark"], "dye"),
+    step(["hide", "dye"], "grip"),
+    step(["steel", "grip", "gem"], "sword"),
+  ]
+
+  found = blockage(steps, "sword")
+  expect listed(found) == "4: steel grip gem, 1: coal flux, 3: hide dye, 0: log, 2: bark"
+  expect found.dead_ends == ["gem", "flux", "hide", "log", "bark"]
+}
+
 test "a missing input that's named twice is reported once" {
   expect listed(blockage([step(["coal", "ore", "coal"], "steel")], "steel")) == "0: coal"
 }

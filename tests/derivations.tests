@@ -38,6 +38,11 @@ test "a target that's in hand costs nothing, and takes no step" {
   expect derivation.lines == [Line<Text> { item: "ore", cost: 0, step: none, sources: [] }]
 }
 
+test "an input that's in hand isn't made by a step, even a free one" {
+  steps = [step([], "ore", 0), step(["ore"], "bar", 1)]
+  expect steps_taken(derive(steps, "bar", each(Measure.all))) == [1]
+}
+
 test "a step with no inputs needs nothing in hand" {
   derivation = derive([step([], "bar", 7)], "bar", each(Measure.all))
   expect derivation.cost == 7 and derivation.lines.size == 1

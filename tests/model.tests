@@ -48,6 +48,7 @@ fn Problem.check_derivation(self, target: Item, derivation: Derivation<Item>) {
   for at, line in lines {
     expect line.item == target or lines.any(other => other.sources.has(at))
     if line.step is some(step) {
+      expect not @have.has(line.item)
       sources = line.sources.map(source => lines[..at][source])
       expect @steps[step].output == line.item
       expect @steps[step].inputs == sources.map(source => source.item)
@@ -57,6 +58,19 @@ fn Problem.check_derivation(self, target: Item, derivation: Derivation<Item>) {
       expect @have.has(line.item) and line.cost == 0 and line.sources.is_empty()
     }
   }
+}
+
+// Returns the fewest steps that lie between the target and an item that's in its way.
+fn Problem.distance(self, target: Item, item: Item) -> Int {
+  var near: List<Item> = [target], distance = 0
+  while not near.has(item) {
+    inputs = @steps.filter(step => near.has(step.output)).flat_map(step => step.inputs)
+    near = Set.of(near + inputs.filter(input => @least_cost(input) is none)).into_list()
+    distance += 1
+    expect distance < 6
+  }
+
+  distance
 }
 
 fn Problem.check_blockage(self, target: Item, blockage: Blockage<Item>) {
@@ -78,6 +92,8 @@ fn Problem.check_blockage(self, target: Item, blockage: Blockage<Item>) {
   }
 
   expect blockage.dead_ends == wanted.filter(item => not @steps.any(step => step.output == item))
+  expect blockage.steps.map(blocked => @distance(target, @steps[blocked.step].output)).is_sorted()
+  expect blockage.dead_ends.map(item => @distance(target, item)).is_sorted()
 }
 
 fn Problem.check(self, target: Item) {
@@ -130,6 +146,16 @@ test "every answer agrees with the model, when ties are common" {
   for _ in 0..500 {
     var problem = random_problem(edit rng, measure)
     for edit step in problem.steps { step.cost = rng.below(2) }
+    for target in 0..6 { problem.check(target) }
+  }
+}
+
+// Every step has an input, so blockages branch and run several steps deep.
+test "every answer agrees with the model, when nothing can be bought" {
+  var rng = random.new(4)
+  for _ in 0..500 {
+    var problem = random_problem(edit rng, :sum)
+    problem.steps.retain(step => not step.inputs.is_empty())
     for target in 0..6 { problem.check(target) }
   }
 }
