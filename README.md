@@ -48,7 +48,8 @@ For n steps with m inputs in all, a call takes about m + n log n time. A million
 ## What's proved
 These hold under both measures, for any steps. They're stated on `find` in cheapest.stet, in terms that rules.stet defines.
 - A derivation ends with the target, has no line that it doesn't need, and puts each step after all of its inputs.
-- No item is derived from itself.
+- No item is derived from itself, and no step is taken for an item that's in hand.
+- Lines run from cheapest to dearest.
 - Each line's cost is exact, and no other derivation of the target is cheaper.
 - A target is reported as blocked exactly when there's no way to make it, and as too costly only if no way costs less than the limit.
 - A blockage lists just the steps in the target's way, just those of their inputs that can't be made, and just the dead ends among those items and the target.
@@ -58,7 +59,7 @@ These hold under both measures, for any steps. They're stated on `find` in cheap
 The proofs are checked for items of Text and, apart from the last, of Int. Your program's release checks some of them again for your own type of item, which can add ten seconds the first time.
 
 ## What's only tested
-- Lines come cheapest first, a tie goes to the step that's listed first (NOTES.md has the exception), and a blockage repeats nothing.
+- A tie goes to the step that's listed first (NOTES.md has the exception), and a blockage repeats nothing.
 - The speed, on a million steps in five shapes (test/large.stet).
 
 The tests also compare thousands of answers with a model that tries every derivation.

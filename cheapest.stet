@@ -6,7 +6,7 @@ import ./internal/blockage
 import ./internal/lemmas
 import ./internal/search
 import ./internal/trim
-import ./rules { Problem, has_no_repeats, has_no_spare_lines }
+import ./rules { Problem, has_no_repeats, has_no_spare_lines, is_cheapest_first }
 
 // A cost can't be negative, since a loop of steps could then make an item cheaper without end.
 pub type Cost = Int where it >= 0
@@ -93,6 +93,11 @@ pub fn find<Item: Key + Copy + Owned>(
   }
 
   claim if fails { asked.costs_at_least(target, cost_limit) }
+
+  // What's in hand is never made again, and the lines run from cheapest to dearest.
+  claim if succeeds and result is :made(derivation) {
+    asked.makes_nothing_in_hand(derivation.lines) and is_cheapest_first(derivation.lines)
+  }
 
   // A target is blocked exactly when it can't be made, and the report has just what's in its way.
   claim (succeeds and result is :blocked(_)) == not asked.can_make(target)

@@ -89,6 +89,17 @@ pub spec fn has_no_spare_lines<Item: Key + Copy + Owned>(lines: [Line<Item>]) ->
   }
 }
 
+// No step is taken for an item that's in hand.
+pub spec fn Problem.makes_nothing_in_hand(self, lines: [Line<Item>]) -> Bool {
+  every line in lines { line.step is none or not @have.has(line.item) }
+}
+
+pub spec fn is_cheapest_first<Item: Key + Copy + Owned>(lines: [Line<Item>]) -> Bool {
+  every at in 0..lines.size {
+    every earlier in 0..at { lines[earlier].cost <= lines[at].cost }
+  }
+}
+
 // The step lacks something, and `missing` has just those of its inputs that can't be made.
 pub spec fn Problem.is_blocked(self, blocked: BlockedStep<Item>) -> Bool {
   step = @steps.get(blocked.step) else return false

@@ -6,7 +6,7 @@
 part search_proof
 
 import ../cheapest { Cost, Line, Measure, Step, cost_limit }
-import ../rules { Candidate, Problem, cost_of_inputs }
+import ../rules { Candidate, Problem, cost_of_inputs, is_cheapest_first }
 import ./lemmas { is_priced_to_limit }
 
 // The items that are settled, cheapest first, and the position of each one's line. A cost of
@@ -40,6 +40,7 @@ pub fn run<Item: Key + Copy + Owned>(problem: Problem<Item>, target: Item) -> Se
   claim problem.is_derivation(result.lines)
   claim is_priced_to_limit(problem, result.lines)
   claim are_cheapest(problem, result.lines)
+  claim problem.makes_nothing_in_hand(result.lines), is_cheapest_first(result.lines)
   claim every item: Item {
     if result.positions.has(item) { problem.can_make(item) }
   }
@@ -61,6 +62,8 @@ pub fn run<Item: Key + Copy + Owned>(problem: Problem<Item>, target: Item) -> Se
     invariant agenda.is_sound(problem, settled.lines)
     invariant agenda.is_complete(problem, settled)
     invariant are_cheapest(problem, settled.lines)
+    invariant problem.makes_nothing_in_hand(settled.lines), is_cheapest_first(settled.lines)
+    invariant agenda.undercuts_nothing(problem, settled)
     invariant every item in problem.have { settled.positions.has(item) }
     decreases (
       problem.steps.count(step => not settled.positions.has(step.output)),
@@ -87,6 +90,7 @@ pub fn run<Item: Key + Copy + Owned>(problem: Problem<Item>, target: Item) -> Se
     proof lemmas.one_more_line(problem, settled.lines, line)
     proof stays_sound(agenda, problem, settled.lines, line)
     spec earlier = settled
+    spec added = line
     settled.add(line)
     prove every step in 0..problem.steps.size { agenda.tracks(problem, settled, step) } by {
       prove problem.steps[step].output == item and agenda.is_ready(problem, step)
@@ -94,6 +98,7 @@ pub fn run<Item: Key + Copy + Owned>(problem: Problem<Item>, target: Item) -> Se
     }
 
     agenda.wake(problem, settled, item)
+    proof offers_only_rise(before, agenda, problem, earlier, settled, added)
   }
 
   proof all_can_be_made(problem, settled)

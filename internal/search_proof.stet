@@ -183,3 +183,49 @@ proof fn line_is_no_cheaper<Item: Key + Copy + Owned>(
     }
   }
 }
+
+// No offer that could still be taken is cheaper than a settled line.
+spec fn Agenda.undercuts_nothing(self, problem: Problem<Item>, settled: Settled<Item>) -> Bool {
+  every offer in @offers.items() {
+    if problem.steps.get(offer.step) is some(step) and not settled.positions.has(step.output) {
+      every line in settled.lines { line.cost <= offer.cost }
+    }
+  }
+}
+
+// Once the best offer has become a line, no other undercuts it, even one that the line gave rise
+// to.
+proof fn offers_only_rise<Item: Key + Copy + Owned>(
+  before: Agenda<Item>,
+  after: Agenda<Item>,
+  problem: Problem<Item>,
+  earlier: Settled<Item>,
+  settled: Settled<Item>,
+  line: Line<Item>,
+) {
+  require before.is_sound(problem, earlier.lines), before.is_complete(problem, earlier)
+  require every offer in before.offers.items() { offer.cost >= line.cost }
+  require every other in earlier.lines { other.cost <= line.cost }
+  require settled.lines == earlier.lines + [line], after.is_sound(problem, settled.lines)
+  claim after.undercuts_nothing(problem, settled)
+
+  prove every offer in after.offers.items() {
+    if not settled.positions.has(problem.steps[offer.step].output) { offer.cost >= line.cost }
+  } by {
+    found = before.sources[offer.step]
+    sources = after.sources[offer.step]
+    prove supplies(earlier.lines, found, problem.steps[offer.step].inputs)
+    prove supplies(settled.lines, sources, problem.steps[offer.step].inputs)
+    prove before.tracks(problem, earlier, offer.step)
+    if found.size < sources.size {
+      // The step was waiting for the new line, and costs at least what that does.
+      prove sources[found.size] == earlier.lines.size
+      lemmas.costs_at_least_each_input(problem.measure, settled.lines, sources)
+    } else {
+      // The step was already on offer, at the same price.
+      prove not earlier.positions.has(problem.steps[offer.step].output)
+      prove every i in 0..found.size { found[i] == sources[i] }
+      lemmas.cheaper_inputs(problem.measure, earlier.lines, found, settled.lines, sources)
+    }
+  }
+}

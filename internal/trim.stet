@@ -1,6 +1,6 @@
 // Cuts the lines that a search settled down to those that one item needs.
 import ../cheapest { Line, Measure, Step }
-import ../rules { Problem, has_no_repeats, has_no_spare_lines }
+import ../rules { Problem, has_no_repeats, has_no_spare_lines, is_cheapest_first }
 import ./lemmas { is_priced_to_limit }
 
 // Returns the line at `last` and those that it's made from, in the same order.
@@ -10,6 +10,7 @@ pub fn needed_lines<Item: Key + Copy + Owned>(lines: [Line<Item>], last: Size) -
   claim result.size > 0 and is_copy(result, result.size - 1, lines, last)
   claim has_no_repeats(result)
   claim has_no_spare_lines(result)
+  claim if is_cheapest_first(lines) { is_cheapest_first(result) }
 
   is_needed = mark_needed(lines, last)
 
