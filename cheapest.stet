@@ -99,6 +99,9 @@ pub fn find<Item: Key + Copy + Owned>(
     asked.makes_nothing_in_hand(derivation.lines) and is_cheapest_first(derivation.lines)
   }
 
+  // Of the steps that make an item at the same cost, the first is taken. Only a free step can lose.
+  claim if succeeds and result is :made(derivation) { asked.breaks_ties_in_order(derivation.lines) }
+
   // A target is blocked exactly when it can't be made, and the report has just what's in its way.
   claim (succeeds and result is :blocked(_)) == not asked.can_make(target)
   claim if succeeds and result is :blocked(found) {

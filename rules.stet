@@ -75,6 +75,36 @@ pub spec fn Problem.costs_at_least(self, item: Item, cost: Int) -> Bool {
   }
 }
 
+// No step that's listed before `taken` can make the item as cheaply, in any derivation,
+// unless that step may lose a tie.
+pub spec fn Problem.wins_ties(self, item: Item, cost: Int, taken: Int) -> Bool {
+  opaque
+
+  every other: Candidate<Item> {
+    if @is_derivation(other.lines) and @is_priced(other.lines) {
+      every rival in other.lines {
+        if rival.item == item and rival.step is some(position) and position < taken {
+          rival.cost > cost or @may_lose_tie(other.lines, rival)
+        }
+      }
+    }
+  }
+}
+
+// The line's step is free, and has to wait for an input that costs as much as its output.
+pub spec fn Problem.may_lose_tie(self, lines: [Line<Item>], line: Line<Item>) -> Bool {
+  position = line.step else return false
+  @steps.get(position)?.cost == 0 and any source in line.sources {
+    lines.get(source) is some(input) and input.cost == line.cost and not @have.has(input.item)
+  }
+}
+
+pub spec fn Problem.breaks_ties_in_order(self, lines: [Line<Item>]) -> Bool {
+  every line in lines {
+    if line.step is some(taken) { @wins_ties(line.item, line.cost, taken) }
+  }
+}
+
 // No item has two lines. Since inputs come from earlier lines, none is then derived from itself.
 pub spec fn has_no_repeats<Item: Key + Copy + Owned>(lines: [Line<Item>]) -> Bool {
   every at in 0..lines.size {

@@ -39,7 +39,7 @@ fn is_better(a: Offer, b: Offer) -> Bool {
 pub fn run<Item: Key + Copy + Owned>(problem: Problem<Item>, target: Item) -> Settled<Item> {
   claim problem.is_derivation(result.lines)
   claim is_priced_to_limit(problem, result.lines)
-  claim are_cheapest(problem, result.lines)
+  claim are_cheapest(problem, result.lines), problem.breaks_ties_in_order(result.lines)
   claim problem.makes_nothing_in_hand(result.lines), is_cheapest_first(result.lines)
   claim every item: Item {
     if result.positions.has(item) { problem.can_make(item) }
@@ -61,7 +61,7 @@ pub fn run<Item: Key + Copy + Owned>(problem: Problem<Item>, target: Item) -> Se
     invariant is_priced_to_limit(problem, settled.lines)
     invariant agenda.is_sound(problem, settled.lines)
     invariant agenda.is_complete(problem, settled)
-    invariant are_cheapest(problem, settled.lines)
+    invariant are_cheapest(problem, settled.lines), problem.breaks_ties_in_order(settled.lines)
     invariant problem.makes_nothing_in_hand(settled.lines), is_cheapest_first(settled.lines)
     invariant agenda.undercuts_nothing(problem, settled)
     invariant every item in problem.have { settled.positions.has(item) }
@@ -87,6 +87,7 @@ pub fn run<Item: Key + Copy + Owned>(problem: Problem<Item>, target: Item) -> Se
     if settled.positions.has(item) { continue }
     line = Line { item, cost: offer.cost, step: offer.step, sources: agenda.sources[offer.step] }
     proof nothing_is_cheaper(before, problem, settled, item, offer.cost)
+    proof no_earlier_step_ties(before, problem, settled, item, offer)
     proof lemmas.one_more_line(problem, settled.lines, line)
     proof stays_sound(agenda, problem, settled.lines, line)
     spec earlier = settled

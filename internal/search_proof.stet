@@ -184,6 +184,51 @@ proof fn line_is_no_cheaper<Item: Key + Copy + Owned>(
   }
 }
 
+// A step that's listed before the best offer's is either on offer for more, or still waiting for an
+// input that costs at least as much.
+proof fn no_earlier_step_ties<Item: Key + Copy + Owned>(
+  agenda: Agenda<Item>,
+  problem: Problem<Item>,
+  settled: Settled<Item>,
+  item: Item,
+  best: Offer,
+) {
+  require agenda.is_sound(problem, settled.lines), agenda.is_complete(problem, settled)
+  require every given in problem.have { settled.positions.has(given) }
+  require are_cheapest(problem, settled.lines)
+  require every offer in agenda.offers.items() {
+    offer.cost > best.cost or (offer.cost == best.cost and offer.step >= best.step)
+  }
+
+  require not settled.positions.has(item)
+  claim problem.wins_ties(item, best.cost, best.step)
+
+  prove every other: Candidate<Item> {
+    every at in 0..other.lines.size {
+      if problem.is_derivation(other.lines)
+          and problem.is_priced(other.lines)
+          and other.lines[at].item == item
+          and other.lines[at].step is some(position)
+          and position < best.step {
+        other.lines[at].cost > best.cost or problem.may_lose_tie(other.lines, other.lines[at])
+      }
+    }
+  } by {
+    rival = other.lines[at]
+    step = rival.step else 0
+    found = agenda.sources[step]
+    prove problem.follows(other.lines, at)
+    prove agenda.tracks(problem, settled, step)
+    if rival.sources.get(found.size) is some(source) {
+      line_is_no_cheaper(agenda, problem, settled, best.cost, other.lines, source)
+      lemmas.costs_at_least_each_input(problem.measure, other.lines, rival.sources)
+    } else {
+      prove supplies(settled.lines, found, problem.steps[step].inputs)
+      lemmas.cheaper_inputs(problem.measure, settled.lines, found, other.lines, rival.sources)
+    }
+  }
+}
+
 // No offer that could still be taken is cheaper than a settled line.
 spec fn Agenda.undercuts_nothing(self, problem: Problem<Item>, settled: Settled<Item>) -> Bool {
   every offer in @offers.items() {
