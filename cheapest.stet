@@ -6,7 +6,7 @@ import ./internal/blockage
 import ./internal/lemmas
 import ./internal/search
 import ./internal/trim
-import ./rules { Problem, has_no_repeats, has_no_spare_lines, is_cheapest_first }
+import ./rules { Problem, has_no_repeats, has_no_spare_lines, is_cheapest_first, lists_each_once }
 
 // A cost can't be negative, since a loop of steps could then make an item cheaper without end.
 pub type Cost = Int where it >= 0
@@ -109,6 +109,8 @@ pub fn find<Item: Key + Copy + Owned>(
       and asked.traces_back(target, found.steps)
       and asked.has_dead_ends(target, found)
   }
+
+  claim if succeeds and result is :blocked(found) { lists_each_once(found) }
 
   // This isn't `must not panic`, since an importer's release would then have to prove each index
   // without the claims that it follows from, and would be refused.

@@ -168,3 +168,10 @@ pub spec fn Problem.has_dead_ends(self, target: Item, blockage: Blockage<Item>) 
         and every step in @steps { step.output != item })
   }
 }
+
+// No step, no missing input of one step, and no dead end is listed twice.
+pub spec fn lists_each_once<Item: Key + Copy + Owned>(blockage: Blockage<Item>) -> Bool {
+  blockage.steps.all_distinct(blocked => blocked.step)
+    and (every blocked in blockage.steps { blocked.missing.all_distinct(item => item) })
+    and blockage.dead_ends.all_distinct(item => item)
+}

@@ -1,6 +1,8 @@
 // Works back from a target that's out of reach, to find what's in its way.
+part blockage_order
+
 import ../cheapest { Blockage, BlockedStep, Step }
-import ../rules { Problem, is_wanted }
+import ../rules { Problem, is_wanted, lists_each_once }
 
 // `settled` has every item that can be made, and the target isn't among them.
 pub fn explain<Item: Key + Copy + Owned>(
@@ -17,6 +19,7 @@ pub fn explain<Item: Key + Copy + Owned>(
   claim every blocked in result.steps { problem.is_blocked(blocked) }
   claim problem.traces_back(target, result.steps)
   claim problem.has_dead_ends(target, result)
+  claim lists_each_once(result)
 
   makers = steps_by_output(problem.steps)
   var wanted = Set<Item>(), blocked = List<BlockedStep<Item>>(), done = 0
@@ -25,6 +28,7 @@ pub fn explain<Item: Key + Copy + Owned>(
     invariant 0 <= done <= wanted.size
     invariant is_trail(problem, target, wanted, blocked)
     invariant lists_makers(problem.steps, wanted, done, blocked)
+    invariant is_listed_once(problem.steps, wanted, done, [], blocked)
     decreases (steps_left(problem.steps, wanted, done), wanted.size - done)
 
     spec at_first = wanted
@@ -35,15 +39,22 @@ pub fn explain<Item: Key + Copy + Owned>(
         invariant is_trail(problem, target, wanted, blocked)
         invariant lists_makers(problem.steps, wanted, done, blocked)
         invariant every earlier in 0..at { lists(blocked, candidates[earlier]) }
+        invariant is_listed_once(problem.steps, wanted, done, candidates[..at], blocked)
 
         missing = missing_inputs(problem.steps[step], settled)
         spec before = wanted
         prove problem.steps[step].output == item and wanted.has(item) and not settled.has(item)
-        prove problem.is_blocked(BlockedStep { step, missing })
+        spec next = BlockedStep { step, missing }
+        prove problem.is_blocked(next)
         wanted.extend(missing)
-        proof trail_grows(problem, target, before, wanted, blocked, BlockedStep { step, missing })
+        proof trail_grows(problem, target, before, wanted, blocked, next)
+        proof stays_listed_once(problem.steps, before, wanted, done, candidates, at, blocked, next)
         blocked.push(BlockedStep { step, missing })
       }
+
+      proof makers_are_done(problem.steps, wanted, done, candidates, blocked)
+    } else {
+      proof makers_are_done(problem.steps, wanted, done, [], blocked)
     }
 
     proof fewer_steps_left(problem.steps, at_first, wanted, done)
@@ -72,8 +83,17 @@ fn steps_by_output<Item: Key + Copy + Owned>(steps: [Step<Item>]) -> Map<Item, L
     result.has(item) == any step in steps { step.output == item }
   }
 
+  claim every _, makers in result { are_rising(makers) }
+
   var makers = Map<Item, List<Size>>()
-  for at, step in steps { makers.get_or_insert(step.output, []).push(at) }
+  for at, step in steps {
+    invariant every _, found in makers {
+      are_rising(found) and every maker in found { maker < at }
+    }
+
+    makers.get_or_insert(step.output, []).push(at)
+  }
+
   makers
 }
 
@@ -84,6 +104,8 @@ fn missing_inputs<Item: Key + Copy + Owned>(
   claim every item: Item {
     result.has(item) == (step.inputs.has(item) and not settled.has(item))
   }
+
+  claim result.all_distinct(item => item)
 
   Set.of(step.inputs.filter(input => not settled.has(input))).into_list()
 }
