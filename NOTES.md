@@ -17,5 +17,5 @@
 - An item that's in hand is never made by a step, even a free one.
 - The same input always gives the same answer. If two steps make an item at the same cost, the one that's listed first is taken. The exception is a step whose own cost is 0, which can lose a tie because an input wasn't settled yet. That input is never one that's in hand, or one that's cheaper than the item.
 - A derivation's lines run from cheapest to dearest.
-- A blockage lists each step, each of a step's missing inputs and each dead end once, nearest the target first.
+- A blockage lists each step, each of a step's missing inputs and each dead end once. The steps and the dead ends come nearest the target first, and a step's missing inputs come in the order that it names them.
 - An input that can be made, but only at a cost too large to count, isn't reported as missing.

@@ -54,14 +54,14 @@ These hold under both measures, for any steps. They're stated on `find` in cheap
 - Of the steps that make an item at the same cost, the one that's listed first is taken. It can lose only if it's free, and needs an input that isn't in hand and costs as much as the item.
 - A target is reported as blocked exactly when there's no way to make it, and as too costly only if no way costs less than the limit.
 - A blockage lists just the steps in the target's way, just those of their inputs that can't be made, and just the dead ends among those items and the target.
-- A blockage lists no step or dead end twice, and no missing input twice for one step.
+- A blockage lists no step or dead end twice, and no missing input twice for one step. Its steps and its dead ends each run nearest the target first, counting the fewest blocked steps in between.
 - `find` always ends, and never panics, given enough memory.
 - Adding steps, anywhere in the list, never raises a target's cost or puts it out of reach (proved.stet).
 
 The proofs are checked for items of Text and, apart from the last, of Int. Your program's release checks some of them again for your own type of item, which can add ten seconds the first time.
 
 ## What's only tested
-- A blockage runs nearest the target first.
+- A step's missing inputs are in the order that it names them.
 - The speed, on a million steps in five shapes (test/large.stet).
 
 The tests also compare thousands of answers with a model that tries every derivation.

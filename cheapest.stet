@@ -110,7 +110,10 @@ pub fn find<Item: Key + Copy + Owned>(
       and asked.has_dead_ends(target, found)
   }
 
-  claim if succeeds and result is :blocked(found) { lists_each_once(found) }
+  // The report repeats nothing, and starts with what's nearest the target.
+  claim if succeeds and result is :blocked(found) {
+    lists_each_once(found) and asked.is_nearest_first(target, found)
+  }
 
   // This isn't `must not panic`, since an importer's release would then have to prove each index
   // without the claims that it follows from, and would be refused.

@@ -175,3 +175,53 @@ pub spec fn lists_each_once<Item: Key + Copy + Owned>(blockage: Blockage<Item>) 
     and (every blocked in blockage.steps { blocked.missing.all_distinct(item => item) })
     and blockage.dead_ends.all_distinct(item => item)
 }
+
+// A chain of at most `distance` blocked steps leads from the target to the item.
+pub spec fn Problem.is_within(
+  self,
+  target: Item,
+  blocked: [BlockedStep<Item>],
+  distance: Int,
+  item: Item,
+) -> Bool {
+  decreases distance
+
+  if item == target { return true }
+  if distance <= 0 { return false }
+  any listed in blocked {
+    listed.missing.has(item)
+      and @steps.get(listed.step) is some(step)
+      and @is_within(target, blocked, distance - 1, step.output)
+  }
+}
+
+// `item` is at least as near the target as `other` is.
+pub spec fn Problem.is_as_near(
+  self,
+  target: Item,
+  blocked: [BlockedStep<Item>],
+  item: Item,
+  other: Item,
+) -> Bool {
+  opaque
+
+  every distance: Size {
+    if @is_within(target, blocked, distance, other) { @is_within(target, blocked, distance, item) }
+  }
+}
+
+// The steps, by their outputs, and the dead ends are each listed nearest the target first.
+pub spec fn Problem.is_nearest_first(self, target: Item, blockage: Blockage<Item>) -> Bool {
+  (every at in 0..blockage.steps.size {
+    every earlier in 0..at {
+      @steps.get(blockage.steps[earlier].step) is some(first)
+        and @steps.get(blockage.steps[at].step) is some(second)
+        and @is_as_near(target, blockage.steps, first.output, second.output)
+    }
+  })
+    and every at in 0..blockage.dead_ends.size {
+      every earlier in 0..at {
+        @is_as_near(target, blockage.steps, blockage.dead_ends[earlier], blockage.dead_ends[at])
+      }
+    }
+}

@@ -20,15 +20,21 @@ pub fn explain<Item: Key + Copy + Owned>(
   claim problem.traces_back(target, result.steps)
   claim problem.has_dead_ends(target, result)
   claim lists_each_once(result)
+  claim problem.is_nearest_first(target, result)
 
   makers = steps_by_output(problem.steps)
   var wanted = Set<Item>(), blocked = List<BlockedStep<Item>>(), done = 0
   wanted.add(target)
+
+  // For each blocked step, the position of its output among the wanted items.
+  spec var ranks: [Int] = []
   while done < wanted.size {
     invariant 0 <= done <= wanted.size
     invariant is_trail(problem, target, wanted, blocked)
     invariant lists_makers(problem.steps, wanted, done, blocked)
     invariant is_listed_once(problem.steps, wanted, done, [], blocked)
+    invariant is_wanted_in_order(target, wanted, blocked)
+    invariant is_ranked(problem.steps, wanted, done, blocked, ranks)
     decreases (steps_left(problem.steps, wanted, done), wanted.size - done)
 
     spec at_first = wanted
@@ -40,6 +46,8 @@ pub fn explain<Item: Key + Copy + Owned>(
         invariant lists_makers(problem.steps, wanted, done, blocked)
         invariant every earlier in 0..at { lists(blocked, candidates[earlier]) }
         invariant is_listed_once(problem.steps, wanted, done, candidates[..at], blocked)
+        invariant is_wanted_in_order(target, wanted, blocked)
+        invariant is_ranked(problem.steps, wanted, done, blocked, ranks)
 
         missing = missing_inputs(problem.steps[step], settled)
         spec before = wanted
@@ -49,6 +57,9 @@ pub fn explain<Item: Key + Copy + Owned>(
         wanted.extend(missing)
         proof trail_grows(problem, target, before, wanted, blocked, next)
         proof stays_listed_once(problem.steps, before, wanted, done, candidates, at, blocked, next)
+        proof stays_wanted_in_order(problem, target, before, wanted, blocked, next)
+        proof stays_ranked(problem.steps, before, wanted, done, blocked, ranks, next)
+        spec ranks = ranks + [done]
         blocked.push(BlockedStep { step, missing })
       }
 
@@ -67,6 +78,7 @@ pub fn explain<Item: Key + Copy + Owned>(
     dead_ends.has(item) == (wanted.has(item) and not makers.has(item))
   }
 
+  proof is_breadth_first(problem, target, wanted, done, blocked, ranks)
   Blockage { steps: blocked, dead_ends }
 }
 

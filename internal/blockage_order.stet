@@ -1,4 +1,4 @@
-// Why a blockage repeats nothing.
+// Why a blockage repeats nothing, and runs nearest the target first.
 part of blockage
 
 spec fn are_rising(positions: [Size]) -> Bool {
@@ -59,4 +59,190 @@ proof fn makers_are_done<Item: Key + Copy + Owned>(
   }
 
   claim is_listed_once(steps, wanted, done + 1, [], blocked)
+}
+
+// The wanted items are in the order in which the blocked steps first lack them.
+spec fn is_wanted_in_order<Item: Key + Copy + Owned>(
+  target: Item,
+  wanted: Set<Item>,
+  blocked: [BlockedStep<Item>],
+) -> Bool {
+  opaque
+
+  every at in 0..wanted.size {
+    every earlier in 0..at {
+      every count in 0..blocked.size + 1 {
+        if is_wanted(wanted.items()[at].key, target, blocked, count) {
+          is_wanted(wanted.items()[earlier].key, target, blocked, count)
+        }
+      }
+    }
+  }
+}
+
+proof fn stays_wanted_in_order<Item: Key + Copy + Owned>(
+  problem: Problem<Item>,
+  target: Item,
+  before: Set<Item>,
+  after: Set<Item>,
+  blocked: [BlockedStep<Item>],
+  next: BlockedStep<Item>,
+) {
+  require is_trail(problem, target, before, blocked)
+  require is_trail(problem, target, after, blocked + [next])
+  require before.items().is_prefix_of(after.items()), is_wanted_in_order(target, before, blocked)
+  claim is_wanted_in_order(target, after, blocked + [next])
+
+  longer = blocked + [next]
+  prove every at in 0..after.size {
+    every earlier in 0..at {
+      every count in 0..longer.size + 1 {
+        if is_wanted(after.items()[at].key, target, longer, count) {
+          is_wanted(after.items()[earlier].key, target, longer, count)
+        }
+      }
+    }
+  } by {
+    if count == longer.size {
+      prove after.has(after.items()[earlier].key)
+    } else {
+      prove is_wanted(after.items()[at].key, target, blocked, count)
+      prove before.has(after.items()[at].key)
+      prove at < before.size
+      prove is_wanted(before.items()[at].key, target, blocked, count)
+      prove is_wanted(before.items()[earlier].key, target, blocked, count)
+    }
+  }
+}
+
+// The blocked steps are in the order of their outputs, whose positions in `wanted` are `ranks`.
+spec fn is_ranked<Item: Key + Copy + Owned>(
+  steps: [Step<Item>],
+  wanted: Set<Item>,
+  done: Int,
+  blocked: [BlockedStep<Item>],
+  ranks: [Int],
+) -> Bool {
+  opaque
+
+  ranks.size == blocked.size and every at, rank in ranks {
+    0 <= rank <= done
+      and rank < wanted.size
+      and blocked[at].step < steps.size
+      and steps[blocked[at].step].output == wanted.items()[rank].key
+      and every earlier in 0..at { ranks[earlier] <= rank }
+  }
+}
+
+proof fn stays_ranked<Item: Key + Copy + Owned>(
+  steps: [Step<Item>],
+  before: Set<Item>,
+  after: Set<Item>,
+  done: Int,
+  blocked: [BlockedStep<Item>],
+  ranks: [Int],
+  next: BlockedStep<Item>,
+) {
+  require 0 <= done < before.size, before.items().is_prefix_of(after.items())
+  require next.step < steps.size, steps[next.step].output == before.items()[done].key
+  require is_ranked(steps, before, done, blocked, ranks)
+  claim is_ranked(steps, after, done, blocked + [next], ranks + [done])
+}
+
+// If an item is within some distance, then so are all that were wanted before it. That's because a
+// step that lacks one of those is listed no later, and so by induction is no farther away.
+proof fn earlier_is_within<Item: Key + Copy + Owned>(
+  problem: Problem<Item>,
+  target: Item,
+  wanted: Set<Item>,
+  done: Int,
+  blocked: [BlockedStep<Item>],
+  ranks: [Int],
+  distance: Int,
+  earlier: Int,
+  at: Int,
+) {
+  require is_wanted_in_order(target, wanted, blocked)
+  require is_ranked(problem.steps, wanted, done, blocked, ranks)
+  require 0 <= earlier <= at < wanted.size
+  require problem.is_within(target, blocked, distance, wanted.items()[at].key)
+  claim problem.is_within(target, blocked, distance, wanted.items()[earlier].key)
+  decreases distance
+
+  first = wanted.items()[earlier].key
+  second = wanted.items()[at].key
+  if second == target {
+    prove is_wanted(second, target, blocked, 0)
+    prove is_wanted(first, target, blocked, 0)
+  } else if first != target {
+    prove distance > 0
+    prove every user in 0..blocked.size {
+      if blocked[user].missing.has(second)
+          and problem.is_within(
+            target,
+            blocked,
+            distance - 1,
+            problem.steps[blocked[user].step].output,
+          ) {
+        problem.is_within(target, blocked, distance, first)
+      }
+    } by {
+      prove is_wanted(second, target, blocked, user + 1)
+      prove is_wanted(first, target, blocked, user + 1)
+      prove every other in 0..user + 1 {
+        problem.is_within(target, blocked, distance - 1, problem.steps[blocked[other].step].output)
+      } by {
+        earlier_is_within(
+          problem,
+          target,
+          wanted,
+          done,
+          blocked,
+          ranks,
+          distance - 1,
+          ranks[other],
+          ranks[user],
+        )
+      }
+    }
+  }
+}
+
+proof fn is_breadth_first<Item: Key + Copy + Owned>(
+  problem: Problem<Item>,
+  target: Item,
+  wanted: Set<Item>,
+  done: Int,
+  blocked: [BlockedStep<Item>],
+  ranks: [Int],
+) {
+  require is_wanted_in_order(target, wanted, blocked)
+  require is_ranked(problem.steps, wanted, done, blocked, ranks)
+  claim every at in 0..wanted.size {
+    every earlier in 0..at + 1 {
+      problem.is_as_near(target, blocked, wanted.items()[earlier].key, wanted.items()[at].key)
+    }
+  }
+
+  claim every at in 0..blocked.size {
+    every earlier in 0..at {
+      problem.steps.get(blocked[earlier].step) is some(first)
+        and problem.steps.get(blocked[at].step) is some(second)
+        and problem.is_as_near(target, blocked, first.output, second.output)
+    }
+  }
+
+  prove every at in 0..wanted.size {
+    every earlier in 0..at + 1 {
+      problem.is_as_near(target, blocked, wanted.items()[earlier].key, wanted.items()[at].key)
+    }
+  } by {
+    prove every distance: Size {
+      if problem.is_within(target, blocked, distance, wanted.items()[at].key) {
+        problem.is_within(target, blocked, distance, wanted.items()[earlier].key)
+      }
+    } by {
+      earlier_is_within(problem, target, wanted, done, blocked, ranks, distance, earlier, at)
+    }
+  }
 }
