@@ -3,7 +3,6 @@
 pub module
 
 import ./internal/blockage
-import ./internal/lemmas
 import ./internal/search
 import ./internal/trim
 import ./rules { Problem, has_no_repeats, has_no_spare_lines, is_cheapest_first, lists_each_once }
@@ -129,6 +128,5 @@ pub fn find<Item: Key + Copy + Owned>(
   if cost == cost_limit { fail TooCostly {} }
   lines = trim.needed_lines(found.lines, position)
   proof trim.is_still_derivation(problem, found.lines, lines)
-  proof lemmas.is_exact_below_limit(problem, lines)
   :made(Derivation { cost, lines })
 }

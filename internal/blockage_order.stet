@@ -41,9 +41,6 @@ proof fn stays_listed_once<Item: Key + Copy + Owned>(
   require next.missing.all_distinct(item => item)
   require is_listed_once(steps, before, done, makers[..at], blocked)
   claim is_listed_once(steps, after, done, makers[..at + 1], blocked + [next])
-
-  prove not is_among_first(before, done, steps[next.step].output)
-  prove not lists(blocked, next.step)
 }
 
 proof fn makers_are_done<Item: Key + Copy + Owned>(
@@ -104,13 +101,12 @@ proof fn stays_wanted_in_order<Item: Key + Copy + Owned>(
     }
   } by {
     if count == longer.size {
+      // Once the new step is counted, every item is wanted.
       prove after.has(after.items()[earlier].key)
     } else {
-      prove is_wanted(after.items()[at].key, target, blocked, count)
+      // Until then, only the old items are, and they haven't moved.
       prove before.has(after.items()[at].key)
       prove at < before.size
-      prove is_wanted(before.items()[at].key, target, blocked, count)
-      prove is_wanted(before.items()[earlier].key, target, blocked, count)
     }
   }
 }
@@ -172,10 +168,9 @@ proof fn earlier_is_within<Item: Key + Copy + Owned>(
   first = wanted.items()[earlier].key
   second = wanted.items()[at].key
   if second == target {
+    // Nothing is wanted before the target.
     prove is_wanted(second, target, blocked, 0)
-    prove is_wanted(first, target, blocked, 0)
   } else if first != target {
-    prove distance > 0
     prove every user in 0..blocked.size {
       if blocked[user].missing.has(second)
           and problem.is_within(
@@ -187,8 +182,6 @@ proof fn earlier_is_within<Item: Key + Copy + Owned>(
         problem.is_within(target, blocked, distance, first)
       }
     } by {
-      prove is_wanted(second, target, blocked, user + 1)
-      prove is_wanted(first, target, blocked, user + 1)
       prove every other in 0..user + 1 {
         problem.is_within(target, blocked, distance - 1, problem.steps[blocked[other].step].output)
       } by {
@@ -208,6 +201,7 @@ proof fn earlier_is_within<Item: Key + Copy + Owned>(
   }
 }
 
+// The wanted items run nearest the target first, and so the blocked steps do too.
 proof fn is_breadth_first<Item: Key + Copy + Owned>(
   problem: Problem<Item>,
   target: Item,

@@ -1,6 +1,6 @@
 // Facts about derivations that several proofs use.
 import ../cheapest { Line, Measure, Step, cost_limit }
-import ../rules { Problem, cost_of_inputs, has_no_spare_lines }
+import ../rules { Problem, cost_of_inputs }
 
 // Each line states its true cost, or cost_limit if that's less.
 pub spec fn is_priced_to_limit<Item: Key + Copy + Owned>(
@@ -66,37 +66,5 @@ pub proof fn one_more_line<Item: Key + Copy + Owned>(
 
   prove every at in 0..longer.size {
     problem.true_cost(longer, longer[at]) == problem.true_cost(lines, longer[at])
-  }
-}
-
-// If the last line needs all the others, then none of them costs more than it does.
-pub proof fn is_exact_below_limit<Item: Key + Copy + Owned>(
-  problem: Problem<Item>,
-  lines: [Line<Item>],
-) {
-  require problem.is_derivation(lines), is_priced_to_limit(problem, lines)
-  require has_no_spare_lines(lines), lines.last() is some(last) and last.cost < cost_limit
-  claim problem.is_priced(lines)
-
-  prove every at in 0..lines.size { lines[at].cost < cost_limit } by {
-    is_below_limit(problem, lines, at)
-  }
-}
-
-proof fn is_below_limit<Item: Key + Copy + Owned>(
-  problem: Problem<Item>,
-  lines: [Line<Item>],
-  at: Int,
-) {
-  require problem.is_derivation(lines), is_priced_to_limit(problem, lines)
-  require has_no_spare_lines(lines), 0 <= at < lines.size, lines[lines.size - 1].cost < cost_limit
-  claim lines[at].cost < cost_limit
-  decreases lines.size - at
-
-  prove every later in at + 1..lines.size {
-    if lines[later].sources.any(source => source == at) { lines[at].cost < cost_limit }
-  } by {
-    is_below_limit(problem, lines, later)
-    costs_at_least_each_input(problem.measure, lines, lines[later].sources)
   }
 }

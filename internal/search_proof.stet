@@ -217,13 +217,11 @@ proof fn no_earlier_step_ties<Item: Key + Copy + Owned>(
     rival = other.lines[at]
     step = rival.step else 0
     found = agenda.sources[step]
-    prove problem.follows(other.lines, at)
-    prove agenda.tracks(problem, settled, step)
     if rival.sources.get(found.size) is some(source) {
+      // The rival costs its own step more than this input does, so it only ties if it's free.
       line_is_no_cheaper(agenda, problem, settled, best.cost, other.lines, source)
       lemmas.costs_at_least_each_input(problem.measure, other.lines, rival.sources)
     } else {
-      prove supplies(settled.lines, found, problem.steps[step].inputs)
       lemmas.cheaper_inputs(problem.measure, settled.lines, found, other.lines, rival.sources)
     }
   }
@@ -259,9 +257,6 @@ proof fn offers_only_rise<Item: Key + Copy + Owned>(
   } by {
     found = before.sources[offer.step]
     sources = after.sources[offer.step]
-    prove supplies(earlier.lines, found, problem.steps[offer.step].inputs)
-    prove supplies(settled.lines, sources, problem.steps[offer.step].inputs)
-    prove before.tracks(problem, earlier, offer.step)
     if found.size < sources.size {
       // The step was waiting for the new line, and costs at least what that does.
       prove sources[found.size] == earlier.lines.size
@@ -269,7 +264,6 @@ proof fn offers_only_rise<Item: Key + Copy + Owned>(
     } else {
       // The step was already on offer, at the same price.
       prove not earlier.positions.has(problem.steps[offer.step].output)
-      prove every i in 0..found.size { found[i] == sources[i] }
       lemmas.cheaper_inputs(problem.measure, earlier.lines, found, settled.lines, sources)
     }
   }

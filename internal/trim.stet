@@ -42,6 +42,7 @@ pub fn needed_lines<Item: Key + Copy + Owned>(lines: [Line<Item>], last: Size) -
     }
   }
 
+  // A kept line's sources were kept too, and ahead of it.
   prove every to, from in origins { is_copy(kept, to, lines, from) } by {
     prove every source in lines[from].sources {
       source < from and is_needed[source] and moved_to[source] < to
@@ -53,6 +54,8 @@ pub fn needed_lines<Item: Key + Copy + Owned>(lines: [Line<Item>], last: Size) -
   } by {
     spec from = origins[to]
     prove from < last
+
+    // The line was only marked because a later one that's needed uses it.
     prove is_used(lines, is_needed, from)
   }
 
