@@ -64,13 +64,14 @@ TooCostly is Shown {
 }
 
 // Returns the cheapest derivation of the target, or what's missing to reach it. The items in `have`
-// cost nothing, and never run out.
+// cost nothing, and never run out. It can't use a port, such as the clock or random numbers, so the
+// same input always gives the same answer.
 pub fn find<Item: Key + Copy + Owned>(
   steps: [Step<Item>],
   have: [Item],
   target: Item,
   measure: Measure,
-) -> Outcome<Item> fails TooCostly {
+) -> Outcome<Item> fails TooCostly uses nothing {
   spec asked = Problem { steps, have, measure }
 
   // A derivation can be followed to the target, and states its true cost. The terms are in
