@@ -46,7 +46,7 @@ A step is referred to by its position in your list.
 For n steps with m inputs in all, a call takes about m + n log n time. A million steps of three inputs each, with Int items, take a second or two.
 
 ## What's proved
-These hold under both measures, for any steps. They're stated on `find` in cheapest.stet, in terms that rules.stet defines.
+These hold under both measures, for any steps. All but the last are stated on `find` in cheapest.stet, in terms that rules.stet defines.
 - A derivation ends with the target, has no line that it doesn't need, and puts each step after all of its inputs.
 - No item is derived from itself, and no step is taken for an item that's in hand.
 - Lines run from cheapest to dearest.
@@ -58,10 +58,14 @@ These hold under both measures, for any steps. They're stated on `find` in cheap
 - `find` always ends, and never panics, given enough memory.
 - Adding steps, anywhere in the list, never raises a target's cost or puts it out of reach (proved.stet).
 
-The proofs are checked for items of Text and, apart from the last, of Int. Your program's release checks some of them again for your own type of item, which can add ten seconds the first time.
+The compiler also checks that `find` uses no clock, random numbers or other port, so the same input always gives the same answer.
+
+The proofs are checked for items of Text and, apart from the last, of Int. For another type of item the code is the same, but these claims aren't proved again. Your program's release only proves what the package's own functions require of each other, which can add ten seconds the first time.
 
 ## What's only tested
-- A step's missing inputs are in the order that it names them.
-- The speed, on a million steps in five shapes (test/large.stet).
+- A step's missing inputs come in the order that it names them.
+- Where a free step can lose a tie, whether it does. There are just a few examples.
+- The speed, on a million steps in five shapes (test/large.stet). That checks the answers and prints the times, but sets no limit on them.
+- A program that imports the package can be released, with items of Text or of its own type, and the example above prints what this page says (test/importer.sh).
 
-The tests also compare thousands of answers with a model that tries every derivation.
+The tests also compare thousands of answers, with their ties and their order, against a model that tries every derivation. It shares no definitions with the claims.
