@@ -28,6 +28,12 @@ expect_output "$(readme_says 'This prints')"
 readme_example | sed 's/= \["ore"\]$/= []/' >src/main.stet
 expect_output "$(readme_says 'Without the ore, it prints')"
 
+# The README says that `find` always ends and never panics, so a program may insist on either.
+for rule in 'must not panic' 'must terminate'; do
+  { printf '%s\n\n' "$rule" && readme_example; } >src/main.stet
+  expect_output "$(readme_says 'This prints')"
+done
+
 # A release proves parts of the package again for each type of item, so try one of the user's own.
 cat >src/main.stet <<'END'
 import local/cheapest { Cost, Step }
