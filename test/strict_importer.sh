@@ -1,0 +1,58 @@
+#!/bin/sh
+# A program can rely on all that the package promises, with its own type of item. This one has every
+# `must` line about proofs, and claims of its own that only follow from those on `find`. Its release
+# proves them again, and accepts less than the package's own gate does.
+set -eu
+
+package=$PWD
+scratch=$(mktemp -d)
+trap 'rm -rf "$scratch"' EXIT
+stet new "$scratch/app" tool empty
+cd "$scratch/app"
+stet add "$package" local/cheapest
+
+cat >src/main.stet <<'END'
+must not panic
+must only panic explicitly
+must terminate
+must be proved
+
+import local/cheapest { Measure, Step }
+import local/cheapest/rules { Problem, has_no_repeats }
+
+data Image { format: Text, width: Int }
+type Asset = upload | image(Image)
+
+fn plan(
+  steps: [Step<Asset>],
+  have: [Asset],
+  target: Asset,
+  measure: Measure,
+) -> cheapest.Outcome<Asset> fails cheapest.TooCostly {
+  spec asked = Problem { steps, have, measure }
+
+  claim if succeeds and result is :made(derivation) {
+    asked.is_derivation(derivation.lines)
+      and asked.is_priced(derivation.lines)
+      and has_no_repeats(derivation.lines)
+      and asked.costs_at_least(target, derivation.cost)
+  }
+
+  claim (succeeds and result is :blocked(_)) == not asked.can_make(target)
+  claim if succeeds and result is :blocked(found) { asked.has_dead_ends(target, found) }
+
+  cheapest.find(steps, have, target, measure)
+}
+
+fn main() {
+  thumbnail: Asset = :image(Image { format: "png", width: 64 })
+  steps: List<Step<Asset>> = [Step { inputs: [:upload], output: thumbnail, cost: 3 }]
+  have: List<Asset> = [:upload]
+  match plan(steps, have, thumbnail, :sum) {
+    :made(derivation) => Console.print("made in {derivation.cost}")
+    :blocked(_) => Console.print("blocked")
+  }
+}
+END
+stet release
+test "$(out/main)" = "made in 3"
