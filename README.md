@@ -60,12 +60,14 @@ These hold under both measures, for any steps. All but the last are stated on `f
 
 The compiler also checks that `find` uses no clock, random numbers or other port, so the same input always gives the same answer.
 
-The proofs are checked for items of Text and, apart from the last, of Int. For another type of item the code is the same, but these claims aren't proved again. Your program's release only proves what the package's own functions require of each other, which can add ten seconds the first time.
+The proofs are checked for items of Text and, apart from the last, of Int. For another type of item the code is the same, but these claims aren't proved again. Your program's release proves what the package's own functions require of each other, which can add ten seconds the first time.
+
+To rely on one of those rules for your own items, claim it on a function of yours that calls `find`, as test/strict_importer.sh does. Your program can also say `must terminate`, and `must not panic` unless its item type is recursive, which Stet allows in no Map's key under that line.
 
 ## What's only tested
 - A step's missing inputs come in the order that it names them.
 - Where a free step can lose a tie, whether it does. There are just a few examples.
 - The speed, on a million steps in five shapes (test/large.stet). That checks the answers and prints the times, but sets no limit on them.
-- A program that imports the package can be released, with items of Text or of its own type, and the example above prints what this page says (test/importer.sh).
+- A program that imports the package can be released, with items of Text or of its own type, and the example above prints what this page says (test/importer.sh). So can one that has `must` lines, and claims of its own (test/strict_importer.sh).
 
 The tests also compare thousands of answers, with their ties and their order, against a model that tries every derivation. It shares no definitions with the claims.

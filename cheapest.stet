@@ -115,8 +115,7 @@ pub fn find<Item: Key + Copy + Owned>(
     lists_each_once(found) and asked.is_nearest_first(target, found)
   }
 
-  // This isn't `must not panic`, since an importer's release would then have to prove each index
-  // without the claims that it follows from, and would be refused.
+  // A program that says `must not panic` or `must terminate` proves that again for its own items.
   claim never panics
   claim terminates
 

@@ -59,7 +59,7 @@ pub fn run<Item: Key + Copy + Owned>(problem: Problem<Item>, target: Item) -> Se
   while not settled.positions.has(target) {
     invariant problem.is_derivation(settled.lines)
     invariant is_priced_to_limit(problem, settled.lines)
-    invariant agenda.is_sound(problem, settled.lines)
+    invariant agenda.is_sound(problem, settled.lines), agenda.is_best_first()
     invariant agenda.is_complete(problem, settled)
     invariant are_cheapest(problem, settled.lines), problem.breaks_ties_in_order(settled.lines)
     invariant problem.makes_nothing_in_hand(settled.lines), is_cheapest_first(settled.lines)
@@ -136,6 +136,7 @@ fn Settled.add(edit self, take line: Line<Item>) {
 
 fn Agenda.new(problem: Problem<Item>, settled: Settled<Item>) -> Agenda<Item> {
   claim result.is_sound(problem, settled.lines), result.is_complete(problem, settled)
+  claim result.is_best_first()
 
   var agenda = Agenda<Item> {
     sources: List.filled(problem.steps.size, List<Size>()),
@@ -156,6 +157,7 @@ fn Agenda.wake(edit self, problem: Problem<Item>, settled: Settled<Item>, item: 
   }
 
   claim @is_sound(problem, settled.lines), @is_complete(problem, settled)
+  claim if (old self).is_best_first() { @is_best_first() }
 
   woken = @waiting.swap_remove(item) else return
 
@@ -172,6 +174,7 @@ fn Agenda.wake(edit self, problem: Problem<Item>, settled: Settled<Item>, item: 
 fn Agenda.advance(edit self, problem: Problem<Item>, settled: Settled<Item>, step: Size) {
   proved require step < problem.steps.size, @is_sound(problem, settled.lines)
   claim @is_sound(problem, settled.lines), @tracks(problem, settled, step)
+  claim if (old self).is_best_first() { @is_best_first() }
   claim every other in 0..problem.steps.size {
     if (old self).tracks(problem, settled, other) { @tracks(problem, settled, other) }
   }

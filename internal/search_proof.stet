@@ -28,8 +28,11 @@ spec fn Agenda.is_sound(self, problem: Problem<Item>, lines: [Line<Item>]) -> Bo
       every step in waiters { step < problem.steps.size }
     })
     and (every offer in @offers.items() { @is_fair(problem, lines, offer) })
-    and is_heap(@offers.items(), is_better)
 }
+
+// Keep this out of every `proved require`. An importer's release can't tell that it returns there,
+// and then won't use the package's claims to show that `find` ends and never panics.
+spec fn Agenda.is_best_first(self) -> Bool { is_heap(@offers.items(), is_better) }
 
 proof fn stays_sound<Item: Key + Copy + Owned>(
   agenda: Agenda<Item>,
