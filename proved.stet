@@ -2,7 +2,7 @@
 // it.
 import ./cheapest { Line, Measure, Step }
 import ./internal/lemmas
-import ./rules { Problem }
+import ./rules { Candidate, Problem }
 
 // `more` has all of `steps`, in any order, and may have any others.
 pub fn adding_steps_never_raises_a_cost(
@@ -15,8 +15,13 @@ pub fn adding_steps_never_raises_a_cost(
   proved require every step in steps { more.has(step) }
   claim result
 
-  // If the target was blocked or too costly, there's no cost to raise.
-  first = cheapest.find(steps, have, target, measure) catch _ { return true }
+  first = cheapest.find(steps, have, target, measure) catch _ {
+    // A target that's too costly has no cost to raise, but it has to stay within reach.
+    proof stays_in_reach(Problem { steps, have, measure }, more, target)
+    outcome = cheapest.find(more, have, target, measure) catch _ { return true }
+    return outcome is :made(_)
+  }
+
   :made(before) = first else return true
 
   // The old derivation still works, so it's among those that the second answer has to match.
@@ -43,14 +48,34 @@ proof fn carries_over(problem: Problem<Text>, more: [Step<Text>], lines: [Line<T
   spec moved = renumbered(lines, problem.steps, more)
 
   require more.size <= 1 << 48, every step in problem.steps { more.has(step) }
-  require problem.is_derivation(lines), problem.is_priced(lines)
+  require problem.is_derivation(lines)
 
-  claim larger.is_derivation(moved), larger.is_priced(moved)
+  claim larger.is_derivation(moved)
+  claim if problem.is_priced(lines) { larger.is_priced(moved) }
 
   prove every at in 0..lines.size {
     larger.follows(moved, at)
       and larger.true_cost(moved, moved[at]) == problem.true_cost(lines, lines[at])
   } by {
     lemmas.cheaper_inputs(problem.measure, lines, lines[at].sources, moved, lines[at].sources)
+  }
+}
+
+proof fn stays_in_reach(problem: Problem<Text>, more: [Step<Text>], item: Text) {
+  spec larger = Problem { ..problem, steps: more }
+
+  require more.size <= 1 << 48, every step in problem.steps { more.has(step) }
+  require problem.can_make(item)
+
+  claim larger.can_make(item)
+
+  prove every other: Candidate<Text> {
+    if problem.is_derivation(other.lines) and other.lines.any(line => line.item == item) {
+      larger.can_make(item)
+    }
+  } by {
+    carries_over(problem, more, other.lines)
+    moved = Candidate { lines: renumbered(other.lines, problem.steps, more) }
+    prove larger.is_derivation(moved.lines) and moved.lines.any(line => line.item == item)
   }
 }
