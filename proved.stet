@@ -4,12 +4,39 @@ import ./cheapest { Line, Measure, Step }
 import ./internal/lemmas
 import ./rules { Candidate, Problem }
 
-// `more` has all of `steps`, in any order, and may have any others.
-pub fn adding_steps_never_raises_a_cost(
+// A generic function is only proved for the types that it's called with.
+pub fn holds_for_text(
   steps: [Step<Text>],
   more: [Step<Text>],
   have: [Text],
   target: Text,
+  measure: Measure,
+) -> Bool {
+  proved require every step in steps { more.has(step) }
+  claim result
+
+  adding_steps_never_raises_a_cost(steps, more, have, target, measure)
+}
+
+pub fn holds_for_int(
+  steps: [Step<Int>],
+  more: [Step<Int>],
+  have: [Int],
+  target: Int,
+  measure: Measure,
+) -> Bool {
+  proved require every step in steps { more.has(step) }
+  claim result
+
+  adding_steps_never_raises_a_cost(steps, more, have, target, measure)
+}
+
+// `more` has all of `steps`, in any order, and may have any others.
+fn adding_steps_never_raises_a_cost<Item: Key + Copy + Owned>(
+  steps: [Step<Item>],
+  more: [Step<Item>],
+  have: [Item],
+  target: Item,
   measure: Measure,
 ) -> Bool {
   proved require every step in steps { more.has(step) }
@@ -34,16 +61,28 @@ pub fn adding_steps_never_raises_a_cost(
 }
 
 // The same lines, with each step's position looked up in `more`.
-spec fn renumbered(lines: [Line<Text>], steps: [Step<Text>], more: [Step<Text>]) -> [Line<Text>] {
+spec fn renumbered<Item: Key + Copy + Owned>(
+  lines: [Line<Item>],
+  steps: [Step<Item>],
+  more: [Step<Item>],
+) -> [Line<Item>] {
   lines.map(line => Line { ..line, step: new_position(line.step, steps, more) })
 }
 
-spec fn new_position(position: Size?, steps: [Step<Text>], more: [Step<Text>]) -> Size? {
+spec fn new_position<Item: Key + Copy + Owned>(
+  position: Size?,
+  steps: [Step<Item>],
+  more: [Step<Item>],
+) -> Size? {
   step = try steps.get(try position)
   Size.of(try more.find_where(other => other == step))
 }
 
-proof fn carries_over(problem: Problem<Text>, more: [Step<Text>], lines: [Line<Text>]) {
+proof fn carries_over<Item: Key + Copy + Owned>(
+  problem: Problem<Item>,
+  more: [Step<Item>],
+  lines: [Line<Item>],
+) {
   spec larger = Problem { ..problem, steps: more }
   spec moved = renumbered(lines, problem.steps, more)
 
@@ -61,7 +100,11 @@ proof fn carries_over(problem: Problem<Text>, more: [Step<Text>], lines: [Line<T
   }
 }
 
-proof fn stays_in_reach(problem: Problem<Text>, more: [Step<Text>], item: Text) {
+proof fn stays_in_reach<Item: Key + Copy + Owned>(
+  problem: Problem<Item>,
+  more: [Step<Item>],
+  item: Item,
+) {
   spec larger = Problem { ..problem, steps: more }
 
   require more.size <= 1 << 48, every step in problem.steps { more.has(step) }
@@ -69,7 +112,7 @@ proof fn stays_in_reach(problem: Problem<Text>, more: [Step<Text>], item: Text) 
 
   claim larger.can_make(item)
 
-  prove every other: Candidate<Text> {
+  prove every other: Candidate<Item> {
     if problem.is_derivation(other.lines) and other.lines.any(line => line.item == item) {
       larger.can_make(item)
     }
