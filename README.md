@@ -67,7 +67,7 @@ To rely on one of those rules for your own items, claim it on a function of your
 ## What's only tested
 - A step's missing inputs come in the order that it names them.
 - Where a free step can lose a tie, whether it does. There are just a few examples.
-- The speed, on a million steps in five shapes (test/large.stet). That checks the answers and prints the times, but sets no limit on them.
+- The speed, on a million steps in seven shapes (test/large.stet). Each has to give the right answer within 30 seconds.
 - A program that imports the package can be released, with items of Text or of its own type, and the example above prints what this page says (test/importer.sh). So can one that has `must` lines, and claims of its own (test/strict_importer.sh).
 
 The tests also compare thousands of answers, with their ties and their order, against a model that tries every derivation. It shares no definitions with the claims.

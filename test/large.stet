@@ -1,11 +1,15 @@
 // Runs the package on a million steps, in the shapes that would show a quadratic loop or a deep
-// recursion, and prints how long each takes.
+// recursion, and checks each answer and how long it takes.
 import cheapest { Measure, Step }
 import random
 
 const size = 1_000_000
 
+// The slowest shape takes a second or two. This leaves room for a slow or busy machine.
+const time_limit = 30s
+
 data WrongAnswer { shape: Text, answer: Text }
+data TooSlow { shape: Text }
 
 fn check(shape: Str, steps: [Step<Int>], have: [Int], measure: Measure, expected: Str) {
   start = Clock.monotonic()
@@ -14,8 +18,10 @@ fn check(shape: Str, steps: [Step<Int>], have: [Int], measure: Measure, expected
     :blocked(blockage) => "{blockage.steps.size} blocked, {blockage.dead_ends.size} dead ends"
   }
 
-  Console.print("{shape}: {answer}, in {Clock.monotonic() - start}")
+  elapsed = Clock.monotonic() - start
+  Console.print("{shape}: {answer}, in {elapsed}")
   if answer != expected { fail WrongAnswer { shape, answer } }
+  if elapsed > time_limit { fail TooSlow { shape } }
 }
 
 // Each item needs two of the one before, and the steps are listed last to first.
@@ -36,6 +42,14 @@ fn check_wide_step() {
   steps.push(Step { inputs: List.filled_by(size, n => n), output: size, cost: 0 })
   check("a wide step", steps, [-1], :sum, "costs {size * (size - 1) / 2}")
   check("a wide step with no inputs made", steps[size..], [], :sum, "1 blocked, {size} dead ends")
+}
+
+// Every step waits for the same item, and then they all tie for the target.
+fn check_rivals() {
+  var steps = List.filled(size, Step<Int> { inputs: [0], output: size, cost: 1 })
+  check("many rivals that lack one input", steps, [], :sum, "{size} blocked, 1 dead ends")
+  steps.push(Step { inputs: [], output: 0, cost: 1 })
+  check("many rivals that tie", steps, [], :sum, "costs 2")
 }
 
 // Inputs are numbered below their output, so one pass in order gives the costs to expect.
@@ -60,5 +74,6 @@ fn check_tangle() {
 fn main() {
   check_chain()
   check_wide_step()
+  check_rivals()
   check_tangle()
 }
