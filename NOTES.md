@@ -3,6 +3,7 @@
 ## Open questions about the spec
 - **Is a step's own cost added when the maximum is taken?** We assume so. An item costs its step's cost plus its dearest input's, which is the time that it takes if inputs are made side by side.
 - **Which blocked steps are returned?** We assume only those in the target's way: the steps that make it, the steps that make their missing inputs, and so on.
+- **Should a blockage name a set of items that would be enough?** We assume that the blocked steps and their missing inputs are all that's wanted. Its dead ends leave out items that only come from each other, so a user can get them all and still be blocked. We could also name one item from each such loop.
 - **What if a cost doesn't fit in an Int?** Added costs can double with each step, so 63 steps are enough. We fail only if the target's own cheapest cost reaches the largest Int.
 
 ## Rules that must always hold

@@ -24,7 +24,7 @@ This prints `ore: 0`, `coal: 2`, `bar: 7` and `blade: 17`. Without the ore, it p
 
 ## The question
 `find(steps, have, target, measure)` is the only function.
-- An item can be anything that can be a Map's key, such as a Text, an Int or a variant.
+- An item can be anything that can be a Map's key and borrows nothing, such as a Text, an Int or a variant, but not a Str.
 - A step's cost is a whole number, 0 or more. Check one from outside with `cheapest.Cost.of(n)`.
 - Name an input twice to need two of it. A step with no inputs is something that you can buy.
 - The items in `have` are free, and never run out.
@@ -41,9 +41,11 @@ A step is referred to by its position in your list.
 
 **`:blocked(blockage)`** has `steps`: those that make the target, those that make their `missing` inputs, and so on. Its `dead_ends` are the missing items that no step makes. If missing items only wait for each other, there are none.
 
+The dead ends aren't a shopping list. You may need just some of them, if several steps make the same item. And you may get them all and still be blocked, if an ingot only comes from a block, and a block from ingots. So show the `steps` too, as demo/main.stet does.
+
 `find` fails with `TooCostly` if the target can be made, but only for `cost_limit` (2^63 - 1) or more. Other items that cost that much do no harm.
 
-For n steps with m inputs in all, a call takes about m + n log n time. A million steps of three inputs each, with Int items, take a second or two.
+For n steps, and m inputs and items in hand, a call takes about m + n log n time. A million steps of three inputs each, with Int items, take a second or two.
 
 ## What's proved
 These hold under both measures, for any steps. All but the last are stated on `find` in cheapest.stet, in terms that rules.stet defines.
