@@ -64,7 +64,7 @@ The compiler also checks that `find` uses no clock, random numbers or other port
 
 The proofs are checked for items of Text and of Int. For another type of item the code is the same, but these claims aren't proved again. Your program's release proves what the package's own functions require of each other, which can add ten seconds the first time.
 
-To rely on one of those rules for your own items, claim it on a function of yours that calls `find`, as test/strict_importer.sh does. Your program can also say `must terminate`, and `must not panic` unless its item type is recursive, which Stet allows in no Map's key under that line.
+To rely on one of those rules for your own items, claim it on a function of yours that calls `find`, as test/strict_importer.sh does. Your program can also say `must terminate` and `must not panic`. The second rules out a recursive type of item, since hashing one could use up the stack.
 
 ## What's only tested
 - A step's missing inputs come in the order that it names them.

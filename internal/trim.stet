@@ -53,6 +53,8 @@ pub fn needed_lines<Item: Key + Copy + Owned>(lines: [Line<Item>], last: Size) -
     any later in to + 1..kept.size { kept[later].sources.any(source => source == to) }
   } by {
     spec from = origins[to]
+
+    // It isn't the last line, which is the only one that's kept for its own sake.
     prove from < last
 
     // The line was only marked because a later one that's needed uses it.
