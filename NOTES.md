@@ -1,22 +1,29 @@
 # Notes
 
 ## Open questions about the spec
-- **Is a step's own cost added when the maximum is taken?** We assume so. An item costs its step's cost plus its dearest input's, which is the time that it takes if inputs are made side by side.
-- **Which blocked steps are returned?** We assume only those in the target's way: the steps that make it, the steps that make their missing inputs, and so on.
-- **Should a blockage name a set of items that would be enough?** We assume that the blocked steps and their missing inputs are all that's wanted. Its dead ends leave out items that only come from each other, so a user can get them all and still be blocked. We could also name one item from each such loop.
-- **What if a cost doesn't fit in an Int?** Added costs can double with each step, so 63 steps are enough. We fail only if the target's own cheapest cost reaches the largest Int.
+- **May `Step` itself gain a field for amounts?** We assume not. Today's programs have to build, and Stet refuses a pattern such as `Step { inputs, output, cost }` once a field is added. So a step with amounts is a `CountedStep`, and `find_counted` asks today's question of those.
+- **May `rules.Problem` gain one?** We assume so, since it only bundles a question for claims. Programs that build one are unaffected, but a pattern that lists all of its fields now needs a `..`.
 
 ## Rules that must always hold
-1. I can follow a derivation from top to bottom. Each step comes after all of its inputs, and it ends with my target.
+These hold with amounts too, and for orders.
+1. I can follow a derivation from top to bottom. Each step comes after all of its inputs, and it ends with my target. A plan has every item that I ordered.
 2. No item is ever derived from itself.
-3. The cost that I'm told is what the derivation costs. When costs are added, an input is charged every time it's used.
-4. No derivation is cheaper than the one that I'm given.
-5. Adding a step never raises a cost, or puts a target out of reach.
-6. I'm told that a target is blocked only if there's no way to make it, and what I'm told is missing really is.
+3. The cost that I'm told is what the derivation or the plan costs. When costs are added, an input is charged every time it's used.
+4. No derivation is cheaper than the one that I'm given, and no way of filling my order is cheaper than the plan.
+5. Adding a step never raises a cost, or puts a target or an order out of reach.
+6. I'm told that a target or an order is blocked only if there's no way to make it, and what I'm told is missing really is.
+7. A plan balances. If I carry it out from top to bottom, I never run short, and I'm left with exactly my order.
 
 ## Other rules
+- Under the maximum, an item costs its step's own cost plus its dearest input's.
+- An input with an amount counts as being named that many times, but has one source for each time that it's listed.
 - An item that's in hand is never made by a step, even a free one.
 - The same input always gives the same answer. If two steps make an item at the same cost, the one that's listed first is taken. The exception is a step whose own cost is 0, which can lose a tie because an input wasn't settled yet. That input is never one that's in hand, or one that's cheaper than the item.
-- A derivation's lines run from cheapest to dearest.
+- Each item of a plan has the cost and the step that it has when it's asked for alone.
+- The lines of a derivation or a plan run from cheapest to dearest.
+- A blockage has only the steps in the way, and needn't name items that would be enough.
 - A blockage lists each step, each of a step's missing inputs and each dead end once. The steps and the dead ends come nearest the target first, and a step's missing inputs come in the order that it names them.
+- A blocked order lists just the ordered items that can't be made, once each and in the order's sequence. Its one blockage counts "nearest" from whichever of them is closest.
+- Only the cost of what's asked for can fail a call: a target's cost or an order's total, from 2^63 - 1 up. An order that's blocked is never too costly.
 - An input that can be made, but only at a cost too large to count, isn't reported as missing.
+- An amount of 2^63 - 1 or more is marked as too many to count, even if it's just what was ordered. The plan is still given.
