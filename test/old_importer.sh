@@ -1,0 +1,42 @@
+#!/bin/sh
+# A program that was written before there were amounts or orders still builds, and gets the same
+# answers. This one does what a new field, case or type parameter would break.
+set -eu
+
+package=$PWD
+scratch=$(mktemp -d)
+trap 'rm -rf "$scratch"' EXIT
+stet new "$scratch/app" tool empty
+cd "$scratch/app"
+stet add "$package" local/cheapest
+
+cat >src/main.stet <<'END'
+import local/cheapest { Blockage, Derivation, Line, Outcome, Step, TooCostly }
+
+fn show(outcome: Outcome<Text>) {
+  match outcome {
+    :made(Derivation { cost: total, lines }) => for line in lines {
+      Line { item, cost, step, sources } = line
+      Console.print("{item} at {cost} of {total}, by {step else -1} from {sources}")
+    }
+    :blocked(Blockage { steps, dead_ends }) => Console.print("{steps.size} {dead_ends.join(" ")}")
+  }
+}
+
+fn main() {
+  step = Step<Text> { inputs: ["ore", "ore"], output: "bar", cost: 5 }
+  Step { inputs, output, cost } = step
+  Console.print("{inputs.size} {output} {cost}")
+
+  have: List<Text> = ["ore"]
+  show(cheapest.find<Text>([step], have, "bar", :sum) catch TooCostly {} { return })
+  show(cheapest.find([], have, "bar", :max))
+}
+END
+stet run src/main.stet >"$scratch/printed"
+diff -u - "$scratch/printed" <<'END'
+2 bar 5
+ore at 0 of 5, by -1 from []
+bar at 5 of 5, by 0 from [0, 0]
+0 bar
+END
