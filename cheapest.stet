@@ -5,10 +5,16 @@ pub module
 import ./internal/blockage
 import ./internal/search
 import ./internal/trim
-import ./rules { Problem, has_no_repeats, has_no_spare_lines, is_cheapest_first, lists_each_once }
+import ./rules {
+  Problem, has_no_repeats, has_no_spare_lines, is_cheapest_first, lists_each_once, plain_steps,
+  input_amounts,
+}
 
 // A cost can't be negative, since a loop of steps could then make an item cheaper without end.
 pub type Cost = Int where it >= 0
+
+// How many of an item are needed or ordered.
+pub type Amount = Int where it >= 1
 
 // Every derivation that's returned costs less than this.
 pub const cost_limit: Cost = Int.max_value()
@@ -16,6 +22,20 @@ pub const cost_limit: Cost = Int.max_value()
 // Makes its output once all of its inputs are in hand. Name an input twice to need two of it. A
 // step with no inputs is an item that can be bought.
 pub data Step<Item: Owned> { inputs: List<Item>, output: Item, cost: Cost }
+
+pub data Quantity<Item: Owned> { item: Item, amount: Amount }
+
+pub fn Quantity.new(take item: Item, amount: Amount) -> Quantity<Item> { Quantity { item, amount } }
+
+// A step that gives an amount with each input, which counts as naming it that many times. One run
+// still makes one item. It's a type of its own, since a new field would break any pattern that
+// takes a Step apart.
+pub data CountedStep<Item: Owned> { inputs: List<Quantity<Item>>, output: Item, cost: Cost }
+
+// The same step, with an amount of 1 for each time that it names an input.
+pub fn Step.counted<Item: Copy + Owned>(self) -> CountedStep<Item> {
+  CountedStep { inputs: @inputs.map(item => Quantity(item, 1)), output: @output, cost: @cost }
+}
 
 // An item costs what its step does, plus the sum or the maximum of what its inputs do. Use :sum for
 // what's spent, such as money, and :max for the time taken when inputs are made side by side.
@@ -31,7 +51,8 @@ pub data Line<Item: Owned> {
   // The step's position in the caller's list, or none if the item was in hand at the start.
   step: Size?,
 
-  // For each of the step's inputs, the position of the earlier line that supplies it.
+  // For each input as the step lists it, whatever its amount, the position of the earlier line that
+  // supplies it.
   sources: List<Size>,
 }
 
@@ -119,7 +140,24 @@ pub fn find<Item: Key + Copy + Owned>(
   claim never panics
   claim terminates
 
-  problem = Problem { steps, have, measure }
+  answer(Problem { steps, have, measure }, target)
+}
+
+// Does what `find` does, for steps with amounts.
+pub fn find_counted<Item: Key + Copy + Owned>(
+  steps: [CountedStep<Item>],
+  have: [Item],
+  target: Item,
+  measure: Measure,
+) -> Outcome<Item> fails TooCostly uses nothing {
+  answer(
+    Problem { steps: plain_steps(steps), have, measure, amounts: input_amounts(steps) },
+    target,
+  )
+}
+
+fn answer<Item: Key + Copy + Owned>(problem: Problem<Item>, target: Item) -> Outcome<Item>
+    fails TooCostly {
   found = search.run(problem, target)
   position = found.positions.get(target)
     else return :blocked(blockage.explain(problem, target, found.positions))

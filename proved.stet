@@ -96,7 +96,14 @@ proof fn carries_over<Item: Key + Copy + Owned>(
     larger.follows(moved, at)
       and larger.true_cost(moved, moved[at]) == problem.true_cost(lines, lines[at])
   } by {
-    lemmas.cheaper_inputs(problem.measure, lines, lines[at].sources, moved, lines[at].sources)
+    lemmas.cheaper_inputs(
+      problem.measure,
+      lines,
+      lines[at].sources,
+      moved,
+      lines[at].sources,
+      problem.amounts_for(lines[at].step else 0),
+    )
   }
 }
 

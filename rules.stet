@@ -2,10 +2,34 @@
 
 pub module
 
-import ./cheapest { Blockage, BlockedStep, Line, Measure, Step }
+import ./cheapest { Amount, Blockage, BlockedStep, CountedStep, Line, Measure, Step }
 
 // What `find` is given, apart from its target.
-pub data Problem<Item: Key + Copy + Owned> { steps: [Step<Item>], have: [Item], measure: Measure }
+pub data Problem<Item: Key + Copy + Owned> {
+  steps: [Step<Item>],
+  have: [Item],
+  measure: Measure,
+
+  // For each step, the amount of each of its inputs. Plain steps have none, and need one of each.
+  amounts: [List<Amount>] = [],
+}
+
+pub fn Problem.amounts_for(self, step: Int) -> [Amount] {
+  if 0 <= step < @amounts.size { @amounts[step] } else { [] }
+}
+
+// A Problem holds counted steps as these two lists.
+pub fn plain_steps<Item: Key + Copy + Owned>(steps: [CountedStep<Item>]) -> List<Step<Item>> {
+  steps.map(step => Step {
+    inputs: step.inputs.map(input => input.item),
+    output: step.output,
+    cost: step.cost,
+  })
+}
+
+pub fn input_amounts<Item: Key + Copy + Owned>(steps: [CountedStep<Item>]) -> List<List<Amount>> {
+  steps.map(step => step.inputs.map(input => input.amount))
+}
 
 // Each line is an item in hand, or a step whose inputs all come from earlier lines. An item may
 // have several lines, so any tree of steps can be written this way.
@@ -30,10 +54,29 @@ pub spec fn Problem.is_priced(self, lines: [Line<Item>]) -> Bool {
 // An item in hand is free, and any other costs what its step and its inputs do.
 pub spec fn Problem.true_cost(self, lines: [Line<Item>], line: Line<Item>) -> Int {
   position = line.step else return 0
-  (@steps.get(position)?.cost else 0) + cost_of_inputs(@measure, lines, line.sources)
+  (@steps.get(position)?.cost else 0)
+    + cost_of_amounts(@measure, lines, line.sources, @amounts_for(position))
 }
 
-// A source that's named twice is added twice.
+// A source that's named twice, or has an amount of two, is added twice.
+pub spec fn cost_of_amounts<Item: Owned>(
+  measure: Measure,
+  lines: [Line<Item>],
+  sources: [Size],
+  amounts: [Amount],
+) -> Int {
+  claim result >= 0
+
+  last = sources.last() else return 0
+  others = cost_of_amounts(measure, lines, sources[..sources.size - 1], amounts)
+  cost: Int = lines.get(last)?.cost else 0
+  match measure {
+    :sum => others + (amounts.get(sources.size - 1) else 1) * cost
+    :max => max(others, cost)
+  }
+}
+
+// The same, for a plain step.
 pub spec fn cost_of_inputs<Item: Owned>(
   measure: Measure,
   lines: [Line<Item>],
@@ -41,13 +84,7 @@ pub spec fn cost_of_inputs<Item: Owned>(
 ) -> Int {
   claim result >= 0
 
-  last = sources.last() else return 0
-  others = cost_of_inputs(measure, lines, sources[..sources.size - 1])
-  cost: Int = lines.get(last)?.cost else 0
-  match measure {
-    :sum => others + cost
-    :max => max(others, cost)
-  }
+  cost_of_amounts(measure, lines, sources, [])
 }
 
 // Stands for lines of any length, even more than a program could hold.

@@ -1,6 +1,6 @@
 // Facts about derivations that several proofs use.
-import ../cheapest { Line, Measure, Step, cost_limit }
-import ../rules { Problem, cost_of_inputs }
+import ../cheapest { Amount, Line, Measure, Step, cost_limit }
+import ../rules { Problem, cost_of_amounts }
 
 // Each line states its true cost, or cost_limit if that's less.
 pub spec fn is_priced_to_limit<Item: Key + Copy + Owned>(
@@ -17,6 +17,7 @@ pub proof fn cheaper_inputs<Item: Key + Copy + Owned>(
   sources: [Size],
   others: [Line<Item>],
   other_sources: [Size],
+  amounts: [Amount],
 ) {
   require sources.size == other_sources.size
   require every i in 0..sources.size {
@@ -25,12 +26,13 @@ pub proof fn cheaper_inputs<Item: Key + Copy + Owned>(
       and lines[sources[i]].cost <= others[other_sources[i]].cost
   }
 
-  claim cost_of_inputs(measure, lines, sources) <= cost_of_inputs(measure, others, other_sources)
+  claim cost_of_amounts(measure, lines, sources, amounts)
+    <= cost_of_amounts(measure, others, other_sources, amounts)
   decreases sources.size
 
   last = sources.size - 1
   if last >= 0 {
-    cheaper_inputs(measure, lines, sources[..last], others, other_sources[..last])
+    cheaper_inputs(measure, lines, sources[..last], others, other_sources[..last], amounts)
   }
 }
 
@@ -38,15 +40,16 @@ pub proof fn costs_at_least_each_input<Item: Key + Copy + Owned>(
   measure: Measure,
   lines: [Line<Item>],
   sources: [Size],
+  amounts: [Amount],
 ) {
   claim every source in sources {
-    source >= lines.size or lines[source].cost <= cost_of_inputs(measure, lines, sources)
+    source >= lines.size or lines[source].cost <= cost_of_amounts(measure, lines, sources, amounts)
   }
 
   decreases sources.size
 
   if sources.size > 0 {
-    costs_at_least_each_input(measure, lines, sources[..sources.size - 1])
+    costs_at_least_each_input(measure, lines, sources[..sources.size - 1], amounts)
   }
 }
 

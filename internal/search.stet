@@ -5,8 +5,8 @@
 // undercut one that was taken.
 part search_proof
 
-import ../cheapest { Cost, Line, Measure, Step, cost_limit }
-import ../rules { Candidate, Problem, cost_of_inputs, is_cheapest_first }
+import ../cheapest { Amount, Cost, Line, Measure, Step, cost_limit }
+import ../rules { Candidate, Problem, cost_of_amounts, is_cheapest_first }
 import ./lemmas { is_priced_to_limit }
 
 // The items that are settled, cheapest first, and the position of each one's line. A cost of
@@ -186,7 +186,8 @@ fn Agenda.advance(edit self, problem: Problem<Item>, settled: Settled<Item>, ste
   if gather(edit @sources[step], problem.steps[step].inputs, settled) is some(lacking) {
     @waiting.get_or_insert(problem.steps[step].inputs[lacking], []).push(step)
   } else {
-    cost = price(problem.steps[step].cost, @sources[step], settled.lines, problem.measure)
+    amounts = problem.amounts_for(step)
+    cost = price(problem.steps[step].cost, @sources[step], amounts, settled.lines, problem.measure)
     @offers.push(Offer { cost, step }, is_better)
   }
 }
@@ -220,16 +221,17 @@ fn gather<Item: Key + Copy + Owned>(
 fn price<Item: Key + Copy + Owned>(
   own: Cost,
   sources: [Size],
+  amounts: [Amount],
   lines: [Line<Item>],
   measure: Measure,
 ) -> Cost {
   proved require every source in sources { source < lines.size }
-  claim result == min(own + cost_of_inputs(measure, lines, sources), cost_limit)
+  claim result == min(own + cost_of_amounts(measure, lines, sources, amounts), cost_limit)
 
   var combined: Cost = 0
-  for source in sources {
+  for i, source in sources {
     combined = match measure {
-      :sum => combined.saturating_add(lines[source].cost)
+      :sum => combined.saturating_add(lines[source].cost.saturating_mul(amounts.get(i) else 1))
       :max => max(combined, lines[source].cost)
     }
   }

@@ -14,8 +14,8 @@ spec fn supplies<Item: Key + Copy + Owned>(
 spec fn Agenda.is_fair(self, problem: Problem<Item>, lines: [Line<Item>], offer: Offer) -> Bool {
   step = problem.steps.get(offer.step) else return false
   sources = @sources.get(offer.step) else return false
-  sources.size == step.inputs.size
-    and offer.cost == min(step.cost + cost_of_inputs(problem.measure, lines, sources), cost_limit)
+  inputs = cost_of_amounts(problem.measure, lines, sources, problem.amounts_for(offer.step))
+  sources.size == step.inputs.size and offer.cost == min(step.cost + inputs, cost_limit)
 }
 
 // All that the agenda says is true.
@@ -173,16 +173,24 @@ proof fn line_is_no_cheaper<Item: Key + Copy + Owned>(
 
   if other[at].step is some(step) {
     found = agenda.sources[step]
+    amounts = problem.amounts_for(step)
     if other[at].sources.get(found.size) is some(source) {
       // The step is waiting for an input that isn't settled either, and costs at least what that
       // does.
       line_is_no_cheaper(agenda, problem, settled, best, other, source)
-      lemmas.costs_at_least_each_input(problem.measure, other, other[at].sources)
+      lemmas.costs_at_least_each_input(problem.measure, other, other[at].sources, amounts)
     } else {
       // The step is on offer, at the price of the cheapest inputs that there are.
       prove supplies(settled.lines, found, problem.steps[step].inputs)
 
-      lemmas.cheaper_inputs(problem.measure, settled.lines, found, other, other[at].sources)
+      lemmas.cheaper_inputs(
+        problem.measure,
+        settled.lines,
+        found,
+        other,
+        other[at].sources,
+        amounts,
+      )
     }
   }
 }
@@ -220,12 +228,15 @@ proof fn no_earlier_step_ties<Item: Key + Copy + Owned>(
     rival = other.lines[at]
     step = rival.step else 0
     found = agenda.sources[step]
+    amounts = problem.amounts_for(step)
     if rival.sources.get(found.size) is some(source) {
       // The rival costs its own step more than this input does, so it only ties if it's free.
       line_is_no_cheaper(agenda, problem, settled, best.cost, other.lines, source)
-      lemmas.costs_at_least_each_input(problem.measure, other.lines, rival.sources)
+      lemmas.costs_at_least_each_input(problem.measure, other.lines, rival.sources, amounts)
     } else {
-      lemmas.cheaper_inputs(problem.measure, settled.lines, found, other.lines, rival.sources)
+      lemmas.cheaper_inputs(
+        problem.measure, settled.lines, found, other.lines, rival.sources, amounts,
+      )
     }
   }
 }
@@ -260,14 +271,15 @@ proof fn offers_only_rise<Item: Key + Copy + Owned>(
   } by {
     found = before.sources[offer.step]
     sources = after.sources[offer.step]
+    amounts = problem.amounts_for(offer.step)
     if found.size < sources.size {
       // The step was waiting for the new line, and costs at least what that does.
       prove sources[found.size] == earlier.lines.size
-      lemmas.costs_at_least_each_input(problem.measure, settled.lines, sources)
+      lemmas.costs_at_least_each_input(problem.measure, settled.lines, sources, amounts)
     } else {
       // The step was already on offer, at the same price.
       prove not earlier.positions.has(problem.steps[offer.step].output)
-      lemmas.cheaper_inputs(problem.measure, earlier.lines, found, settled.lines, sources)
+      lemmas.cheaper_inputs(problem.measure, earlier.lines, found, settled.lines, sources, amounts)
     }
   }
 }

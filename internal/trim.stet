@@ -166,6 +166,14 @@ pub proof fn is_still_derivation<Item: Key + Copy + Owned>(
       }
     }
   } by {
-    lemmas.cheaper_inputs(problem.measure, kept, kept[to].sources, lines, lines[from].sources)
+    amounts = problem.amounts_for(kept[to].step else 0)
+    lemmas.cheaper_inputs(
+      problem.measure,
+      kept,
+      kept[to].sources,
+      lines,
+      lines[from].sources,
+      amounts,
+    )
   }
 }

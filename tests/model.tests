@@ -1,17 +1,30 @@
-// Compares the package with a model that tries every derivation, in exact arithmetic.
-import cheapest { Blockage, Cost, Derivation, Line, Measure, Step, TooCostly, cost_limit }
+// Compares the package with a model that tries every derivation, in arithmetic that's exact until
+// far past the limit.
+import cheapest {
+  Amount, Blockage, Cost, CountedStep, Derivation, Line, Measure, Outcome, Quantity, Step,
+  TooCostly, cost_limit,
+}
 import random
 
 // With so few items, generated steps often share inputs and form loops.
 type Item = Int where 0 <= it < 6
 
-data Problem { steps: List<Step<Item>>, have: List<Item>, measure: Measure }
+data Problem { steps: List<CountedStep<Item>>, have: List<Item>, measure: Measure }
 
-fn Problem.charge(self, step: Step<Item>, input_costs: [i128]) -> i128 {
-  step.cost + match @measure {
-    :sum => input_costs.sum()
-    :max => input_costs.max() else 0
-  }
+// Amounts multiply at each step, which would overflow even an i128. This is twice the limit.
+fn capped(n: i128) -> i128 { min(n, 2 * i128(cost_limit)) }
+
+fn items(quantities: [Quantity<Item>]) -> List<Item> { quantities.map(quantity => quantity.item) }
+
+fn Problem.charge(self, step: CountedStep<Item>, input_costs: [i128]) -> i128 {
+  var sum: i128 = 0
+  for i, input in step.inputs { sum += capped(input.amount * input_costs[i]) }
+  capped(
+    step.cost + match @measure {
+      :sum => sum
+      :max => input_costs.max() else 0
+    }
+  )
 }
 
 // Tries every tree of steps in which no item is made from itself, or from one of `above`.
@@ -21,7 +34,7 @@ fn Problem.least_cost(self, item: Item, above: List<Item> = []) -> i128? {
   var costs = List<i128>()
   for step in @steps {
     if step.output != item { continue }
-    input_costs = step.inputs.filter_map(input => @least_cost(input, above + [item]))
+    input_costs = items(step.inputs).filter_map(input => @least_cost(input, above + [item]))
     if input_costs.size == step.inputs.size { costs.push(@charge(step, input_costs)) }
   }
 
@@ -33,10 +46,11 @@ fn Problem.least_cost(self, item: Item, above: List<Item> = []) -> i128? {
 fn Problem.check_ties(self, line: Line<Item>, taken: Size) {
   for rival in @steps[..taken] {
     if rival.output != line.item { continue }
-    input_costs = rival.inputs.filter_map(input => @least_cost(input))
+    input_costs = items(rival.inputs).filter_map(input => @least_cost(input))
     if input_costs.size < rival.inputs.size or @charge(rival, input_costs) > line.cost { continue }
     expect rival.cost == 0
-    expect rival.inputs.any(input => not @have.has(input) and @least_cost(input) == i128(line.cost))
+    expect items(rival.inputs)
+      .any(input => not @have.has(input) and @least_cost(input) == i128(line.cost))
   }
 }
 
@@ -51,7 +65,7 @@ fn Problem.check_derivation(self, target: Item, derivation: Derivation<Item>) {
       expect not @have.has(line.item)
       sources = line.sources.map(source => lines[..at][source])
       expect @steps[step].output == line.item
-      expect @steps[step].inputs == sources.map(source => source.item)
+      expect items(@steps[step].inputs) == sources.map(source => source.item)
       expect line.cost == @charge(@steps[step], sources.map(source => i128(source.cost)))
       @check_ties(line, step)
     } else {
@@ -64,7 +78,7 @@ fn Problem.check_derivation(self, target: Item, derivation: Derivation<Item>) {
 fn Problem.distance(self, target: Item, item: Item) -> Int {
   var near: List<Item> = [target], distance = 0
   while not near.has(item) {
-    inputs = @steps.filter(step => near.has(step.output)).flat_map(step => step.inputs)
+    inputs = @steps.filter(step => near.has(step.output)).flat_map(step => items(step.inputs))
     near = Set.of(near + inputs.filter(input => @least_cost(input) is none)).into_list()
     distance += 1
     expect distance < 6
@@ -78,7 +92,7 @@ fn Problem.check_blockage(self, target: Item, blockage: Blockage<Item>) {
   for blocked in blockage.steps {
     step = @steps[blocked.step]
     var missing = List<Item>()
-    for input in step.inputs {
+    for input in items(step.inputs) {
       if @least_cost(input) is none { missing.push_unique(input) }
     }
 
@@ -96,9 +110,42 @@ fn Problem.check_blockage(self, target: Item, blockage: Blockage<Item>) {
   expect blockage.dead_ends.map(item => @distance(target, item)).is_sorted()
 }
 
+// Returns none if the target is too costly.
+fn Problem.find(self, target: Item) -> Outcome<Item>? {
+  cheapest.find_counted(@steps, @have, target, @measure) catch TooCostly(_) { return none }
+}
+
+// Asks about the same steps as plain ones, which name each input as often as its amount says.
+fn Problem.find_spelled_out(self, target: Item) -> Outcome<Item>? {
+  steps = @steps.map(step => Step<Item> {
+    inputs: step.inputs.flat_map(input => List.filled(input.amount, input.item)),
+    output: step.output,
+    cost: step.cost,
+  })
+
+  cheapest.find(steps, @have, target, @measure) catch TooCostly(_) { return none }
+}
+
+// Repeats each source as often as its input's amount says.
+fn Problem.spell_out(self, outcome: Outcome<Item>) -> Outcome<Item> {
+  :made(derivation) = outcome else return outcome
+  lines = derivation.lines.map(line => {
+    step = line.step else return line
+    var sources = List<Size>()
+    for i, source in line.sources { sources.grow_by(@steps[step].inputs[i].amount, source) }
+    Line { ..line, sources }
+  })
+
+  :made(Derivation { ..derivation, lines })
+}
+
 fn Problem.check(self, target: Item) {
+  if @steps.all(step => step.inputs.all(input => input.amount < 10)) {
+    expect @find_spelled_out(target) == @find(target).map(outcome => @spell_out(outcome))
+  }
+
   least = @least_cost(target)
-  outcome = cheapest.find(@steps, @have, target, @measure) catch TooCostly(_) {
+  outcome = @find(target) else {
     expect least is some(cost) and cost >= cost_limit
     return
   }
@@ -115,26 +162,37 @@ fn Problem.check(self, target: Item) {
   }
 }
 
-// Most steps have few inputs, so that chains of them fire, and small costs, so that they tie.
-fn random_step(edit rng: random.Rng) -> Step<Item> {
-  var inputs = List<Item>()
-  for _ in 0..[0, 1, 1, 1, 2, 2, 2, 3][rng.below(8)] { inputs.push(rng.below(6)) }
-  cost: Cost = if rng.below(12) == 0 { cost_limit / (1 + rng.below(3)) } else { rng.below(5) }
-  Step { inputs, output: rng.below(6), cost }
+fn random_quantity(edit rng: random.Rng, has_amounts: Bool) -> Quantity<Item> {
+  item: Item = rng.below(6)
+  if not has_amounts { return Quantity(item, 1) }
+  if rng.below(12) > 0 { return Quantity(item, 1 + rng.below(3)) }
+  Quantity(item, [1 << 31, 1 << 32, 1 << 62, cost_limit - 1, cost_limit][rng.below(5)])
 }
 
-fn random_problem(edit rng: random.Rng, measure: Measure) -> Problem {
+// Most steps have few inputs, so that chains of them fire, and small costs, so that they tie.
+fn random_step(edit rng: random.Rng, has_amounts: Bool) -> CountedStep<Item> {
+  var inputs = List<Quantity<Item>>()
+  for _ in 0..[0, 1, 1, 1, 2, 2, 2, 3][rng.below(8)] {
+    inputs.push(random_quantity(edit rng, has_amounts))
+  }
+
+  cost: Cost = if rng.below(12) == 0 { cost_limit / (1 + rng.below(3)) } else { rng.below(5) }
+  CountedStep { inputs, output: rng.below(6), cost }
+}
+
+fn random_problem(edit rng: random.Rng, measure: Measure, has_amounts: Bool) -> Problem {
   var problem = Problem { steps: [], have: [], measure }
-  for _ in 0..rng.below(14) { problem.steps.push(random_step(edit rng)) }
+  for _ in 0..rng.below(14) { problem.steps.push(random_step(edit rng, has_amounts)) }
   for _ in 0..rng.below(3) { problem.have.push(rng.below(6)) }
   problem
 }
 
 test "every answer agrees with the model, on random recipe books" {
   measure = each(Measure.all)
+  has_amounts = each(false, true)
   var rng = random.new(1)
   for _ in 0..1_000 {
-    problem = random_problem(edit rng, measure)
+    problem = random_problem(edit rng, measure, has_amounts)
     for target in 0..6 { problem.check(target) }
   }
 }
@@ -142,9 +200,10 @@ test "every answer agrees with the model, on random recipe books" {
 // Every step costs 0 or 1, so most items can be made in several ways at the same cost.
 test "every answer agrees with the model, when ties are common" {
   measure = each(Measure.all)
+  has_amounts = each(false, true)
   var rng = random.new(3)
   for _ in 0..500 {
-    var problem = random_problem(edit rng, measure)
+    var problem = random_problem(edit rng, measure, has_amounts)
     for edit step in problem.steps { step.cost = rng.below(2) }
     for target in 0..6 { problem.check(target) }
   }
@@ -152,9 +211,10 @@ test "every answer agrees with the model, when ties are common" {
 
 // Every step has an input, so blockages branch and run several steps deep.
 test "every answer agrees with the model, when nothing can be bought" {
+  has_amounts = each(false, true)
   var rng = random.new(4)
   for _ in 0..500 {
-    var problem = random_problem(edit rng, :sum)
+    var problem = random_problem(edit rng, :sum, has_amounts)
     problem.steps.retain(step => not step.inputs.is_empty())
     for target in 0..6 { problem.check(target) }
   }
@@ -165,13 +225,26 @@ type Inputs = List<Item> where it.size <= 4
 type Recipes = List<(Inputs, Item, Cost)> where it.size <= 10
 
 test "every answer agrees with the model" (recipes: Recipes, have: Inputs, measure: Measure) {
-  steps = recipes.map(((inputs, output, cost)) => Step<Item> { inputs, output, cost })
+  steps = recipes.map(((inputs, output, cost)) => Step<Item> { inputs, output, cost }.counted())
+  for target in 0..6 { Problem { steps, have, measure }.check(target) }
+}
+
+type Quantities = List<Quantity<Item>> where it.size <= 4
+type CountedRecipes = List<(Quantities, Item, Cost)> where it.size <= 10
+
+test "every answer agrees with the model, with amounts" (
+  recipes: CountedRecipes,
+  have: Inputs,
+  measure: Measure,
+) {
+  steps = recipes.map(((inputs, output, cost)) => CountedStep<Item> { inputs, output, cost })
   for target in 0..6 { Problem { steps, have, measure }.check(target) }
 }
 
 // A target that's too costly counts as cost_limit, and one that's blocked as more still.
 fn Problem.rank(self, target: Item) -> i128 {
-  match cheapest.find(@steps, @have, target, @measure) catch _ { return cost_limit } {
+  outcome = @find(target) else return cost_limit
+  match outcome {
     :made(derivation) => derivation.cost
     :blocked(_) => i128(cost_limit) + 1
   }
@@ -179,11 +252,12 @@ fn Problem.rank(self, target: Item) -> i128 {
 
 test "adding a step anywhere in the list never raises a cost" {
   measure = each(Measure.all)
+  has_amounts = each(false, true)
   var rng = random.new(2)
   for _ in 0..1_000 {
-    before = random_problem(edit rng, measure)
+    before = random_problem(edit rng, measure, has_amounts)
     var after = copy before
-    after.steps.insert(rng.below(before.steps.size + 1), random_step(edit rng))
+    after.steps.insert(rng.below(before.steps.size + 1), random_step(edit rng, has_amounts))
     for target in 0..6 { expect after.rank(target) <= before.rank(target) }
   }
 }
