@@ -158,13 +158,13 @@ pub fn find_counted<Item: Key + Copy + Owned>(
 
 fn answer<Item: Key + Copy + Owned>(problem: Problem<Item>, target: Item) -> Outcome<Item>
     fails TooCostly {
-  found = search.run(problem, target)
+  found = search.run(problem, [target])
   position = found.positions.get(target)
-    else return :blocked(blockage.explain(problem, target, found.positions))
+    else return :blocked(blockage.explain(problem, [target], found.positions))
 
   cost = found.lines[position].cost
   if cost == cost_limit { fail TooCostly {} }
-  lines = trim.needed_lines(found.lines, position)
+  lines = trim.needed_lines(found.lines, [position]).lines
   proof trim.is_still_derivation(problem, found.lines, lines)
   :made(Derivation { cost, lines })
 }

@@ -156,6 +156,18 @@ pub spec fn has_no_spare_lines<Item: Key + Copy + Owned>(lines: [Line<Item>]) ->
   }
 }
 
+// Each target has a line, and each other line supplies a later one.
+pub spec fn has_just_needed_lines<Item: Key + Copy + Owned>(
+  lines: [Line<Item>],
+  targets: [Item],
+) -> Bool {
+  (every target in targets { lines.any(line => line.item == target) })
+    and every at in 0..lines.size {
+      targets.has(lines[at].item)
+        or any later in at + 1..lines.size { lines[later].sources.any(source => source == at) }
+    }
+}
+
 // No step is taken for an item that's in hand.
 pub spec fn Problem.makes_nothing_in_hand(self, lines: [Line<Item>]) -> Bool {
   every line in lines { line.step is none or not @have.has(line.item) }
@@ -175,33 +187,33 @@ pub spec fn Problem.is_blocked(self, blocked: BlockedStep<Item>) -> Bool {
   }
 }
 
-// The item is the target, or one of the first `count` blocked steps lacks it.
-pub spec fn is_wanted<Item: Key + Copy + Owned>(
+// The item is a target, or one of the first `count` blocked steps lacks it.
+pub spec fn is_wanted_for<Item: Key + Copy + Owned>(
   item: Item,
-  target: Item,
+  targets: [Item],
   blocked: [BlockedStep<Item>],
   count: Int,
 ) -> Bool {
-  item == target or any at in 0..min(count, blocked.size) { blocked[at].missing.has(item) }
+  targets.has(item) or any at in 0..min(count, blocked.size) { blocked[at].missing.has(item) }
 }
 
-// Each blocked step makes the target or what an earlier one lacks, and no such step is left out.
-pub spec fn Problem.traces_back(self, target: Item, blocked: [BlockedStep<Item>]) -> Bool {
+// Each blocked step makes a target or what an earlier one lacks, and no such step is left out.
+pub spec fn Problem.traces_back_for(self, targets: [Item], blocked: [BlockedStep<Item>]) -> Bool {
   (every at in 0..blocked.size {
-    @steps.get(blocked[at].step) is some(step) and is_wanted(step.output, target, blocked, at)
+    @steps.get(blocked[at].step) is some(step) and is_wanted_for(step.output, targets, blocked, at)
   })
     and every position, step in @steps {
-      if is_wanted(step.output, target, blocked, blocked.size) {
+      if is_wanted_for(step.output, targets, blocked, blocked.size) {
         any listed in blocked { listed.step == position }
       }
     }
 }
 
 // The dead ends are the wanted items that no step makes.
-pub spec fn Problem.has_dead_ends(self, target: Item, blockage: Blockage<Item>) -> Bool {
+pub spec fn Problem.has_dead_ends_for(self, targets: [Item], blockage: Blockage<Item>) -> Bool {
   every item: Item {
     blockage.dead_ends.has(item)
-      == (is_wanted(item, target, blockage.steps, blockage.steps.size)
+      == (is_wanted_for(item, targets, blockage.steps, blockage.steps.size)
         and every step in @steps { step.output != item })
   }
 }
@@ -213,29 +225,29 @@ pub spec fn lists_each_once<Item: Key + Copy + Owned>(blockage: Blockage<Item>) 
     and blockage.dead_ends.all_distinct(item => item)
 }
 
-// A chain of at most `distance` blocked steps leads from the target to the item.
-pub spec fn Problem.is_within(
+// A chain of at most `distance` blocked steps leads from a target to the item.
+pub spec fn Problem.is_within_for(
   self,
-  target: Item,
+  targets: [Item],
   blocked: [BlockedStep<Item>],
   distance: Int,
   item: Item,
 ) -> Bool {
   decreases distance
 
-  if item == target { return true }
+  if targets.has(item) { return true }
   if distance <= 0 { return false }
   any listed in blocked {
     listed.missing.has(item)
       and @steps.get(listed.step) is some(step)
-      and @is_within(target, blocked, distance - 1, step.output)
+      and @is_within_for(targets, blocked, distance - 1, step.output)
   }
 }
 
-// `item` is at least as near the target as `other` is.
-pub spec fn Problem.is_as_near(
+// `item` is at least as near the targets as `other` is, counting from whichever is closest.
+pub spec fn Problem.is_as_near_for(
   self,
-  target: Item,
+  targets: [Item],
   blocked: [BlockedStep<Item>],
   item: Item,
   other: Item,
@@ -243,22 +255,72 @@ pub spec fn Problem.is_as_near(
   opaque
 
   every distance: Size {
-    if @is_within(target, blocked, distance, other) { @is_within(target, blocked, distance, item) }
+    if @is_within_for(targets, blocked, distance, other) {
+      @is_within_for(targets, blocked, distance, item)
+    }
   }
 }
 
-// The steps, by their outputs, and the dead ends are each listed nearest the target first.
-pub spec fn Problem.is_nearest_first(self, target: Item, blockage: Blockage<Item>) -> Bool {
+// The steps, by their outputs, and the dead ends are each listed nearest the targets first.
+pub spec fn Problem.is_nearest_first_for(self, targets: [Item], blockage: Blockage<Item>) -> Bool {
   (every at in 0..blockage.steps.size {
     every earlier in 0..at {
       @steps.get(blockage.steps[earlier].step) is some(first)
         and @steps.get(blockage.steps[at].step) is some(second)
-        and @is_as_near(target, blockage.steps, first.output, second.output)
+        and @is_as_near_for(targets, blockage.steps, first.output, second.output)
     }
   })
     and every at in 0..blockage.dead_ends.size {
       every earlier in 0..at {
-        @is_as_near(target, blockage.steps, blockage.dead_ends[earlier], blockage.dead_ends[at])
+        @is_as_near_for(
+          targets,
+          blockage.steps,
+          blockage.dead_ends[earlier],
+          blockage.dead_ends[at],
+        )
       }
     }
+}
+
+// The rest are the same terms, for a single target.
+
+pub spec fn is_wanted<Item: Key + Copy + Owned>(
+  item: Item,
+  target: Item,
+  blocked: [BlockedStep<Item>],
+  count: Int,
+) -> Bool {
+  is_wanted_for(item, [target], blocked, count)
+}
+
+pub spec fn Problem.traces_back(self, target: Item, blocked: [BlockedStep<Item>]) -> Bool {
+  @traces_back_for([target], blocked)
+}
+
+pub spec fn Problem.has_dead_ends(self, target: Item, blockage: Blockage<Item>) -> Bool {
+  @has_dead_ends_for([target], blockage)
+}
+
+pub spec fn Problem.is_within(
+  self,
+  target: Item,
+  blocked: [BlockedStep<Item>],
+  distance: Int,
+  item: Item,
+) -> Bool {
+  @is_within_for([target], blocked, distance, item)
+}
+
+pub spec fn Problem.is_as_near(
+  self,
+  target: Item,
+  blocked: [BlockedStep<Item>],
+  item: Item,
+  other: Item,
+) -> Bool {
+  @is_as_near_for([target], blocked, item, other)
+}
+
+pub spec fn Problem.is_nearest_first(self, target: Item, blockage: Blockage<Item>) -> Bool {
+  @is_nearest_first_for([target], blockage)
 }

@@ -1,39 +1,38 @@
-// Works back from a target that's out of reach, to find what's in its way.
+// Works back from targets that are out of reach, to find what's in their way.
 part blockage_order
 
 import ../cheapest { Blockage, BlockedStep, Step }
-import ../rules { Problem, is_wanted, lists_each_once }
+import ../rules { Problem, is_wanted_for, lists_each_once }
 
-// `settled` has every item that can be made, and the target isn't among them.
+// `settled` has every item that can be made, and no target is among them.
 pub fn explain<Item: Key + Copy + Owned>(
   problem: Problem<Item>,
-  target: Item,
+  targets: [Item],
   settled: Map<Item, Size>,
 ) -> Blockage<Item> {
-  proved require not settled.has(target)
+  proved require every target in targets { not settled.has(target) }
   proved require every item: Item { settled.has(item) == problem.can_make(item) }
   proved require every step in problem.steps {
     settled.has(step.output) or any input in step.inputs { not settled.has(input) }
   }
 
   claim every blocked in result.steps { problem.is_blocked(blocked) }
-  claim problem.traces_back(target, result.steps)
-  claim problem.has_dead_ends(target, result)
+  claim problem.traces_back_for(targets, result.steps)
+  claim problem.has_dead_ends_for(targets, result)
   claim lists_each_once(result)
-  claim problem.is_nearest_first(target, result)
+  claim problem.is_nearest_first_for(targets, result)
 
   makers = steps_by_output(problem.steps)
-  var wanted = Set<Item>(), blocked = List<BlockedStep<Item>>(), done = 0
-  wanted.add(target)
+  var wanted = Set.of(targets), blocked = List<BlockedStep<Item>>(), done = 0
 
   // For each blocked step, the position of its output among the wanted items.
   spec var ranks: [Int] = []
   while done < wanted.size {
     invariant 0 <= done <= wanted.size
-    invariant is_trail(problem, target, wanted, blocked)
+    invariant is_trail(problem, targets, wanted, blocked)
     invariant lists_makers(problem.steps, wanted, done, blocked)
     invariant is_listed_once(problem.steps, wanted, done, [], blocked)
-    invariant is_wanted_in_order(target, wanted, blocked)
+    invariant is_wanted_in_order(targets, wanted, blocked)
     invariant is_ranked(problem.steps, wanted, done, blocked, ranks)
     decreases (steps_left(problem.steps, wanted, done), wanted.size - done)
 
@@ -42,11 +41,11 @@ pub fn explain<Item: Key + Copy + Owned>(
     if makers.get(wanted.key_at(done)) is some(candidates) {
       for at, step in candidates {
         invariant at_first.items().is_prefix_of(wanted.items())
-        invariant is_trail(problem, target, wanted, blocked)
+        invariant is_trail(problem, targets, wanted, blocked)
         invariant lists_makers(problem.steps, wanted, done, blocked)
         invariant every earlier in 0..at { lists(blocked, candidates[earlier]) }
         invariant is_listed_once(problem.steps, wanted, done, candidates[..at], blocked)
-        invariant is_wanted_in_order(target, wanted, blocked)
+        invariant is_wanted_in_order(targets, wanted, blocked)
         invariant is_ranked(problem.steps, wanted, done, blocked, ranks)
 
         missing = missing_inputs(problem.steps[step], settled)
@@ -55,9 +54,9 @@ pub fn explain<Item: Key + Copy + Owned>(
         spec next = BlockedStep { step, missing }
         prove problem.is_blocked(next)
         wanted.extend(missing)
-        proof trail_grows(problem, target, before, wanted, blocked, next)
+        proof trail_grows(problem, targets, before, wanted, blocked, next)
         proof stays_listed_once(problem.steps, before, wanted, done, candidates, at, blocked, next)
-        proof stays_wanted_in_order(problem, target, before, wanted, blocked, next)
+        proof stays_wanted_in_order(problem, targets, before, wanted, blocked, next)
         proof stays_ranked(problem.steps, before, wanted, done, blocked, ranks, next)
         spec ranks = ranks + [done]
         blocked.push(BlockedStep { step, missing })
@@ -72,13 +71,13 @@ pub fn explain<Item: Key + Copy + Owned>(
     done += 1
   }
 
-  proof trail_is_complete(problem, target, wanted, blocked)
+  proof trail_is_complete(problem, targets, wanted, blocked)
   dead_ends = wanted.keys().filter(item => not makers.has(item))
   prove every item: Item {
     dead_ends.has(item) == (wanted.has(item) and not makers.has(item))
   }
 
-  proof is_breadth_first(problem, target, wanted, done, blocked, ranks)
+  proof is_breadth_first(problem, targets, wanted, done, blocked, ranks)
   Blockage { steps: blocked, dead_ends }
 }
 
@@ -140,50 +139,50 @@ spec fn lists_makers<Item: Key + Copy + Owned>(
   }
 }
 
-// All that has been found so far is really in the target's way.
+// All that has been found so far is really in the targets' way.
 spec fn is_trail<Item: Key + Copy + Owned>(
   problem: Problem<Item>,
-  target: Item,
+  targets: [Item],
   wanted: Set<Item>,
   blocked: [BlockedStep<Item>],
 ) -> Bool {
   (every item: Item {
-    wanted.has(item) == is_wanted(item, target, blocked, blocked.size)
+    wanted.has(item) == is_wanted_for(item, targets, blocked, blocked.size)
   })
     and (every item: Item { not (wanted.has(item) and problem.can_make(item)) })
     and (every listed in blocked { problem.is_blocked(listed) })
     and every at in 0..blocked.size {
       problem.steps.get(blocked[at].step) is some(step)
-        and is_wanted(step.output, target, blocked, at)
+        and is_wanted_for(step.output, targets, blocked, at)
     }
 }
 
 proof fn trail_grows<Item: Key + Copy + Owned>(
   problem: Problem<Item>,
-  target: Item,
+  targets: [Item],
   before: Set<Item>,
   after: Set<Item>,
   blocked: [BlockedStep<Item>],
   next: BlockedStep<Item>,
 ) {
-  require is_trail(problem, target, before, blocked), problem.is_blocked(next)
+  require is_trail(problem, targets, before, blocked), problem.is_blocked(next)
   require before.has(problem.steps[next.step].output)
   require every item: Item {
     after.has(item) == (before.has(item) or next.missing.has(item))
   }
 
-  claim is_trail(problem, target, after, blocked + [next])
+  claim is_trail(problem, targets, after, blocked + [next])
 }
 
 proof fn trail_is_complete<Item: Key + Copy + Owned>(
   problem: Problem<Item>,
-  target: Item,
+  targets: [Item],
   wanted: Set<Item>,
   blocked: [BlockedStep<Item>],
 ) {
-  require is_trail(problem, target, wanted, blocked),
+  require is_trail(problem, targets, wanted, blocked),
     lists_makers(problem.steps, wanted, wanted.size, blocked)
-  claim problem.traces_back(target, blocked)
+  claim problem.traces_back_for(targets, blocked)
 
   prove every position, step in problem.steps {
     if wanted.has(step.output) { lists(blocked, position) }

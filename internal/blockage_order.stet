@@ -1,4 +1,4 @@
-// Why a blockage repeats nothing, and runs nearest the target first.
+// Why a blockage repeats nothing, and runs nearest the targets first.
 part of blockage
 
 spec fn are_rising(positions: [Size]) -> Bool {
@@ -60,7 +60,7 @@ proof fn makers_are_done<Item: Key + Copy + Owned>(
 
 // The wanted items are in the order in which the blocked steps first lack them.
 spec fn is_wanted_in_order<Item: Key + Copy + Owned>(
-  target: Item,
+  targets: [Item],
   wanted: Set<Item>,
   blocked: [BlockedStep<Item>],
 ) -> Bool {
@@ -69,8 +69,8 @@ spec fn is_wanted_in_order<Item: Key + Copy + Owned>(
   every at in 0..wanted.size {
     every earlier in 0..at {
       every count in 0..blocked.size + 1 {
-        if is_wanted(wanted.items()[at].key, target, blocked, count) {
-          is_wanted(wanted.items()[earlier].key, target, blocked, count)
+        if is_wanted_for(wanted.items()[at].key, targets, blocked, count) {
+          is_wanted_for(wanted.items()[earlier].key, targets, blocked, count)
         }
       }
     }
@@ -79,23 +79,23 @@ spec fn is_wanted_in_order<Item: Key + Copy + Owned>(
 
 proof fn stays_wanted_in_order<Item: Key + Copy + Owned>(
   problem: Problem<Item>,
-  target: Item,
+  targets: [Item],
   before: Set<Item>,
   after: Set<Item>,
   blocked: [BlockedStep<Item>],
   next: BlockedStep<Item>,
 ) {
-  require is_trail(problem, target, before, blocked)
-  require is_trail(problem, target, after, blocked + [next])
-  require before.items().is_prefix_of(after.items()), is_wanted_in_order(target, before, blocked)
-  claim is_wanted_in_order(target, after, blocked + [next])
+  require is_trail(problem, targets, before, blocked)
+  require is_trail(problem, targets, after, blocked + [next])
+  require before.items().is_prefix_of(after.items()), is_wanted_in_order(targets, before, blocked)
+  claim is_wanted_in_order(targets, after, blocked + [next])
 
   longer = blocked + [next]
   prove every at in 0..after.size {
     every earlier in 0..at {
       every count in 0..longer.size + 1 {
-        if is_wanted(after.items()[at].key, target, longer, count) {
-          is_wanted(after.items()[earlier].key, target, longer, count)
+        if is_wanted_for(after.items()[at].key, targets, longer, count) {
+          is_wanted_for(after.items()[earlier].key, targets, longer, count)
         }
       }
     }
@@ -149,7 +149,7 @@ proof fn stays_ranked<Item: Key + Copy + Owned>(
 // step that lacks one of those is listed no later, and so by induction is no farther away.
 proof fn earlier_is_within<Item: Key + Copy + Owned>(
   problem: Problem<Item>,
-  target: Item,
+  targets: [Item],
   wanted: Set<Item>,
   done: Int,
   blocked: [BlockedStep<Item>],
@@ -158,36 +158,41 @@ proof fn earlier_is_within<Item: Key + Copy + Owned>(
   earlier: Int,
   at: Int,
 ) {
-  require is_wanted_in_order(target, wanted, blocked)
+  require is_wanted_in_order(targets, wanted, blocked)
   require is_ranked(problem.steps, wanted, done, blocked, ranks)
   require 0 <= earlier <= at < wanted.size
-  require problem.is_within(target, blocked, distance, wanted.items()[at].key)
-  claim problem.is_within(target, blocked, distance, wanted.items()[earlier].key)
+  require problem.is_within_for(targets, blocked, distance, wanted.items()[at].key)
+  claim problem.is_within_for(targets, blocked, distance, wanted.items()[earlier].key)
   decreases distance
 
   first = wanted.items()[earlier].key
   second = wanted.items()[at].key
-  if second == target {
-    // Nothing is wanted before the target.
-    prove is_wanted(second, target, blocked, 0)
-  } else if first != target {
+  if targets.has(second) {
+    // Only another target is wanted before a target.
+    prove is_wanted_for(second, targets, blocked, 0)
+  } else if not targets.has(first) {
     prove every user in 0..blocked.size {
       if blocked[user].missing.has(second)
-          and problem.is_within(
-            target,
+          and problem.is_within_for(
+            targets,
             blocked,
             distance - 1,
             problem.steps[blocked[user].step].output,
           ) {
-        problem.is_within(target, blocked, distance, first)
+        problem.is_within_for(targets, blocked, distance, first)
       }
     } by {
       prove every other in 0..user + 1 {
-        problem.is_within(target, blocked, distance - 1, problem.steps[blocked[other].step].output)
+        problem.is_within_for(
+          targets,
+          blocked,
+          distance - 1,
+          problem.steps[blocked[other].step].output,
+        )
       } by {
         earlier_is_within(
           problem,
-          target,
+          targets,
           wanted,
           done,
           blocked,
@@ -201,20 +206,20 @@ proof fn earlier_is_within<Item: Key + Copy + Owned>(
   }
 }
 
-// The wanted items run nearest the target first, and so the blocked steps do too.
+// The wanted items run nearest the targets first, and so the blocked steps do too.
 proof fn is_breadth_first<Item: Key + Copy + Owned>(
   problem: Problem<Item>,
-  target: Item,
+  targets: [Item],
   wanted: Set<Item>,
   done: Int,
   blocked: [BlockedStep<Item>],
   ranks: [Int],
 ) {
-  require is_wanted_in_order(target, wanted, blocked)
+  require is_wanted_in_order(targets, wanted, blocked)
   require is_ranked(problem.steps, wanted, done, blocked, ranks)
   claim every at in 0..wanted.size {
     every earlier in 0..at + 1 {
-      problem.is_as_near(target, blocked, wanted.items()[earlier].key, wanted.items()[at].key)
+      problem.is_as_near_for(targets, blocked, wanted.items()[earlier].key, wanted.items()[at].key)
     }
   }
 
@@ -222,21 +227,21 @@ proof fn is_breadth_first<Item: Key + Copy + Owned>(
     every earlier in 0..at {
       problem.steps.get(blocked[earlier].step) is some(first)
         and problem.steps.get(blocked[at].step) is some(second)
-        and problem.is_as_near(target, blocked, first.output, second.output)
+        and problem.is_as_near_for(targets, blocked, first.output, second.output)
     }
   }
 
   prove every at in 0..wanted.size {
     every earlier in 0..at + 1 {
-      problem.is_as_near(target, blocked, wanted.items()[earlier].key, wanted.items()[at].key)
+      problem.is_as_near_for(targets, blocked, wanted.items()[earlier].key, wanted.items()[at].key)
     }
   } by {
     prove every distance: Size {
-      if problem.is_within(target, blocked, distance, wanted.items()[at].key) {
-        problem.is_within(target, blocked, distance, wanted.items()[earlier].key)
+      if problem.is_within_for(targets, blocked, distance, wanted.items()[at].key) {
+        problem.is_within_for(targets, blocked, distance, wanted.items()[earlier].key)
       }
     } by {
-      earlier_is_within(problem, target, wanted, done, blocked, ranks, distance, earlier, at)
+      earlier_is_within(problem, targets, wanted, done, blocked, ranks, distance, earlier, at)
     }
   }
 }

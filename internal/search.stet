@@ -18,6 +18,10 @@ pub type Settled<Item: Key + Copy + Owned> {
   claim every at, line in @lines { @positions.get(line.item) == at }
   claim every item, at in @positions { at < @lines.size and @lines[at].item == item }
 
+pub spec fn Settled.has_all(self, items: [Item]) -> Bool {
+  every item in items { @positions.has(item) }
+}
+
 // Says how far each step has got.
 type Agenda<Item: Key + Copy + Owned> {
   // For each step, the lines that supply its inputs, up to the first one that it's waiting for.
@@ -35,8 +39,8 @@ fn is_better(a: Offer, b: Offer) -> Bool {
   a.cost < b.cost or (a.cost == b.cost and a.step < b.step)
 }
 
-// Settles items until the target is settled, or nothing more can be made.
-pub fn run<Item: Key + Copy + Owned>(problem: Problem<Item>, target: Item) -> Settled<Item> {
+// Settles items until every target is settled, or nothing more can be made.
+pub fn run<Item: Key + Copy + Owned>(problem: Problem<Item>, targets: [Item]) -> Settled<Item> {
   claim problem.is_derivation(result.lines)
   claim is_priced_to_limit(problem, result.lines)
   claim are_cheapest(problem, result.lines), problem.breaks_ties_in_order(result.lines)
@@ -45,18 +49,20 @@ pub fn run<Item: Key + Copy + Owned>(problem: Problem<Item>, target: Item) -> Se
     if result.positions.has(item) { problem.can_make(item) }
   }
 
-  claim result.positions.has(target) or every item: Item {
+  claim result.has_all(targets) or every item: Item {
     if problem.can_make(item) { result.positions.has(item) }
   }
 
-  claim result.positions.has(target) or every step in problem.steps {
+  claim result.has_all(targets) or every step in problem.steps {
     result.positions.has(step.output)
       or any input in step.inputs { not result.positions.has(input) }
   }
 
   var settled = Settled.at_start(problem.have)
   var agenda = Agenda.new(problem, settled)
-  while not settled.positions.has(target) {
+  var reached = 0
+  while reached < targets.size {
+    invariant 0 <= reached <= targets.size, settled.has_all(targets[..reached])
     invariant problem.is_derivation(settled.lines)
     invariant is_priced_to_limit(problem, settled.lines)
     invariant agenda.is_sound(problem, settled.lines), agenda.is_best_first()
@@ -68,7 +74,13 @@ pub fn run<Item: Key + Copy + Owned>(problem: Problem<Item>, target: Item) -> Se
     decreases (
       problem.steps.count(step => not settled.positions.has(step.output)),
       agenda.offers.size,
+      targets.size - reached,
     )
+
+    if settled.positions.has(targets[reached]) {
+      reached += 1
+      continue
+    }
 
     spec before = agenda
     offer = agenda.offers.pop(is_better) else {

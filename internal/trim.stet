@@ -1,18 +1,24 @@
-// Cuts the lines that a search settled down to those that one item needs.
+// Cuts the lines that a search settled down to those that some items need.
 import ../cheapest { Line, Measure, Step }
-import ../rules { Problem, has_no_repeats, has_no_spare_lines, is_cheapest_first }
+import ../rules { Problem, has_just_needed_lines, has_no_repeats, is_cheapest_first }
 import ./lemmas { is_priced_to_limit }
 
-// Returns the line at `last` and those that it's made from, in the same order.
-pub fn needed_lines<Item: Key + Copy + Owned>(lines: [Line<Item>], last: Size) -> List<Line<Item>> {
-  proved require last < lines.size, refers_back(lines), has_no_repeats(lines)
-  claim is_excerpt(result, lines)
-  claim result.size > 0 and is_copy(result, result.size - 1, lines, last)
-  claim has_no_repeats(result)
-  claim has_no_spare_lines(result)
-  claim if is_cheapest_first(lines) { is_cheapest_first(result) }
+// `roots` has the new position of each line that was asked for.
+pub data Trimmed<Item: Owned> { lines: List<Line<Item>>, roots: List<Size> }
 
-  is_needed = mark_needed(lines, last)
+// Returns the lines at `roots` and those that they're made from, in the same order.
+pub fn needed_lines<Item: Key + Copy + Owned>(lines: [Line<Item>], roots: [Size]) -> Trimmed<Item> {
+  proved require every root in roots { root < lines.size }
+  proved require refers_back(lines), has_no_repeats(lines)
+  claim is_excerpt(result.lines, lines)
+  claim result.roots.size == roots.size
+    and every i, root in roots { is_copy(result.lines, result.roots[i], lines, root) }
+
+  claim has_no_repeats(result.lines)
+  claim has_just_needed_lines(result.lines, roots.map(root => lines[root].item))
+  claim if is_cheapest_first(lines) { is_cheapest_first(result.lines) }
+
+  is_needed = mark_needed(lines, roots)
 
   // A line's new position is the number of lines that were kept before it.
   var kept = List<Line<Item>>(), moved_to = List<Size>()
@@ -49,38 +55,37 @@ pub fn needed_lines<Item: Key + Copy + Owned>(lines: [Line<Item>], last: Size) -
     }
   }
 
-  prove every to in 0..kept.size - 1 {
-    any later in to + 1..kept.size { kept[later].sources.any(source => source == to) }
+  prove every to in 0..kept.size {
+    roots.any(root => root == origins[to])
+      or any later in to + 1..kept.size { kept[later].sources.any(source => source == to) }
   } by {
     spec from = origins[to]
 
-    // It isn't the last line, which is the only one that's kept for its own sake.
-    prove from < last
-
-    // The line was only marked because a later one that's needed uses it.
-    prove is_used(lines, is_needed, from)
+    // Unless it's a root, the line was only marked because a later one that's needed uses it.
+    prove roots.any(root => root == from) or is_used(lines, is_needed, from)
   }
 
-  kept
+  Trimmed { lines: kept, roots: roots.map(root => moved_to[root]) }
 }
 
 // Sources always come before the line that uses them, so one pass from the end finds them all.
-fn mark_needed<Item: Key + Copy + Owned>(lines: [Line<Item>], last: Size) -> List<Bool> {
-  proved require last < lines.size, refers_back(lines)
-  claim result.size == last + 1 and result[last]
-  claim every at in 0..last + 1 {
+fn mark_needed<Item: Key + Copy + Owned>(lines: [Line<Item>], roots: [Size]) -> List<Bool> {
+  proved require every root in roots { root < lines.size }
+  proved require refers_back(lines)
+  claim result.size == lines.size and every root in roots { result[root] }
+  claim every at in 0..lines.size {
     if result[at] {
       every source in lines[at].sources { result[source] }
     }
   }
 
-  claim every at in 0..last {
-    if result[at] { is_used(lines, result, at) }
+  claim every at in 0..lines.size {
+    if result[at] { roots.any(root => root == at) or is_used(lines, result, at) }
   }
 
-  var is_needed = List.filled(last + 1, false)
-  is_needed[last] = true
-  for at in reverse 0..last + 1 {
+  var is_needed = List.filled(lines.size, false)
+  mark_all(edit is_needed, roots)
+  for at in reverse 0..lines.size {
     if is_needed[at] { mark_all(edit is_needed, lines[at].sources) }
   }
 
