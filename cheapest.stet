@@ -4,6 +4,7 @@ pub module
 
 import ./internal/blockage
 import ./internal/search
+import ./internal/tally
 import ./internal/trim
 import ./rules {
   Problem, has_no_repeats, has_no_spare_lines, is_cheapest_first, lists_each_once, plain_steps,
@@ -16,8 +17,11 @@ pub type Cost = Int where it >= 0
 // How many of an item are needed or ordered.
 pub type Amount = Int where it >= 1
 
-// Every derivation that's returned costs less than this.
+// Every derivation or plan that's returned costs less than this.
 pub const cost_limit: Cost = Int.max_value()
+
+// A plan's amounts are exact if they're less than this.
+pub const amount_limit: Amount = Int.max_value()
 
 // Makes its output once all of its inputs are in hand. Name an input twice to need two of it. A
 // step with no inputs is an item that can be bought.
@@ -75,7 +79,33 @@ pub data Blockage<Item: Owned> {
 
 pub type Outcome<Item: Owned> = made(Derivation<Item>) | blocked(Blockage<Item>)
 
-// The target can be made, but its cheapest cost is cost_limit or more.
+// A plan's amount is :too_many to count if it's amount_limit or more.
+pub type Count = exactly(Amount) | too_many
+
+// Says all that a Line does, and how many of its item the order needs.
+pub data PlanLine<Item: Owned> {
+  item: Item,
+
+  // This is for one of the item.
+  cost: Cost,
+  step: Size?,
+  sources: List<Size>,
+
+  // What's ordered of the item, plus what the later lines use up. That's how often to run the step,
+  // or how many to take from what's in hand.
+  amount: Count,
+}
+
+// The lines can be carried out in order, and leave exactly what was ordered. `cost` is the total.
+pub data Plan<Item: Owned> { cost: Cost, lines: List<PlanLine<Item>> }
+
+// `items` has the ordered items that can't be made, once each and in the order's sequence. They're
+// the blockage's targets.
+pub data BlockedOrder<Item: Owned> { items: List<Item>, blockage: Blockage<Item> }
+
+pub type OrderOutcome<Item: Owned> = planned(Plan<Item>) | blocked(BlockedOrder<Item>)
+
+// The target, or all of the order, can be made, but its cheapest cost is cost_limit or more.
 pub data TooCostly {}
 
 TooCostly is Shown {
@@ -167,4 +197,33 @@ fn answer<Item: Key + Copy + Owned>(problem: Problem<Item>, target: Item) -> Out
   lines = trim.needed_lines(found.lines, [position]).lines
   proof trim.is_still_derivation(problem, found.lines, lines)
   :made(Derivation { cost, lines })
+}
+
+// Returns the cheapest plan for a whole order, or what's missing to fill it. If the order lists an
+// item twice, the amounts add up.
+pub fn plan<Item: Key + Copy + Owned>(
+  steps: [CountedStep<Item>],
+  have: [Item],
+  order: [Quantity<Item>],
+  measure: Measure,
+) -> OrderOutcome<Item> fails TooCostly uses nothing {
+  plain = plain_steps(steps)
+  amounts = input_amounts(steps)
+  problem = Problem { steps: plain, have, measure, amounts }
+  targets = order.map(entry => entry.item)
+  found = search.run(problem, targets)
+  items = blockage.missing_among(targets, found.positions)
+  if not items.is_empty() {
+    return :blocked(BlockedOrder {
+      items,
+      blockage: blockage.explain(problem, items, found.positions),
+    })
+  }
+
+  needed = trim.needed_lines(found.lines, targets.map(target => found.positions[target]))
+
+  // An order is priced as a free step would be, with the ordered items as its inputs.
+  cost = search.price(0, needed.roots, order.map(entry => entry.amount), needed.lines, measure)
+  if cost == cost_limit { fail TooCostly {} }
+  :planned(Plan { cost, lines: tally.with_amounts(problem, order, needed.roots, needed.lines) })
 }

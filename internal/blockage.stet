@@ -48,7 +48,7 @@ pub fn explain<Item: Key + Copy + Owned>(
         invariant is_wanted_in_order(targets, wanted, blocked)
         invariant is_ranked(problem.steps, wanted, done, blocked, ranks)
 
-        missing = missing_inputs(problem.steps[step], settled)
+        missing = missing_among(problem.steps[step].inputs, settled)
         spec before = wanted
         prove problem.steps[step].output == item and wanted.has(item) and not settled.has(item)
         spec next = BlockedStep { step, missing }
@@ -108,17 +108,17 @@ fn steps_by_output<Item: Key + Copy + Owned>(steps: [Step<Item>]) -> Map<Item, L
   makers
 }
 
-fn missing_inputs<Item: Key + Copy + Owned>(
-  step: Step<Item>,
+pub fn missing_among<Item: Key + Copy + Owned>(
+  items: [Item],
   settled: Map<Item, Size>,
 ) -> List<Item> {
   claim every item: Item {
-    result.has(item) == (step.inputs.has(item) and not settled.has(item))
+    result.has(item) == (items.has(item) and not settled.has(item))
   }
 
   claim result.all_distinct(item => item)
 
-  Set.of(step.inputs.filter(input => not settled.has(input))).into_list()
+  Set.of(items.filter(item => not settled.has(item))).into_list()
 }
 
 spec fn lists<Item: Owned>(blocked: [BlockedStep<Item>], step: Int) -> Bool {

@@ -230,7 +230,7 @@ fn gather<Item: Key + Copy + Owned>(
 
 // The sums stop at cost_limit, so that an item that's too dear to count is still known to be within
 // reach, and doesn't spoil the search for a cheaper one.
-fn price<Item: Key + Copy + Owned>(
+pub fn price<Item: Key + Copy + Owned>(
   own: Cost,
   sources: [Size],
   amounts: [Amount],
