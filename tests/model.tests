@@ -1,8 +1,8 @@
 // Compares the package with a model that tries every derivation, in arithmetic that's exact until
 // far past the limit.
 import cheapest {
-  Amount, Blockage, Cost, CountedStep, Derivation, Line, Measure, Outcome, Quantity, Step,
-  TooCostly, cost_limit,
+  Amount, Blockage, Cost, CountedStep, Derivation, Line, Measure, OrderOutcome, Outcome, Plan,
+  Quantity, Step, TooCostly, cost_limit,
 }
 import random
 
@@ -57,10 +57,15 @@ fn Problem.check_ties(self, line: Line<Item>, taken: Size) {
 fn Problem.check_derivation(self, target: Item, derivation: Derivation<Item>) {
   lines = derivation.lines
   expect lines.last()?.item == target and lines.last()?.cost == derivation.cost
+  @check_lines([target], lines)
+}
+
+fn Problem.check_lines(self, targets: [Item], lines: [Line<Item>]) {
+  expect targets.all(target => lines.any(line => line.item == target))
   expect Set.of(lines.map(line => line.item)).size == lines.size
   expect lines.map(line => line.cost).is_sorted()
   for at, line in lines {
-    expect line.item == target or lines.any(other => other.sources.has(at))
+    expect targets.has(line.item) or lines.any(other => other.sources.has(at))
     if line.step is some(step) {
       expect not @have.has(line.item)
       sources = line.sources.map(source => lines[..at][source])
@@ -74,9 +79,9 @@ fn Problem.check_derivation(self, target: Item, derivation: Derivation<Item>) {
   }
 }
 
-// Returns the fewest steps that lie between the target and an item that's in its way.
-fn Problem.distance(self, target: Item, item: Item) -> Int {
-  var near: List<Item> = [target], distance = 0
+// Returns the fewest steps that lie between any target and an item that's in its way.
+fn Problem.distance(self, targets: [Item], item: Item) -> Int {
+  var near: List<Item> = copy targets, distance = 0
   while not near.has(item) {
     inputs = @steps.filter(step => near.has(step.output)).flat_map(step => items(step.inputs))
     near = Set.of(near + inputs.filter(input => @least_cost(input) is none)).into_list()
@@ -87,8 +92,8 @@ fn Problem.distance(self, target: Item, item: Item) -> Int {
   distance
 }
 
-fn Problem.check_blockage(self, target: Item, blockage: Blockage<Item>) {
-  var wanted: List<Item> = [target]
+fn Problem.check_blockage(self, targets: [Item], blockage: Blockage<Item>) {
+  var wanted: List<Item> = copy targets
   for blocked in blockage.steps {
     step = @steps[blocked.step]
     var missing = List<Item>()
@@ -106,8 +111,8 @@ fn Problem.check_blockage(self, target: Item, blockage: Blockage<Item>) {
   }
 
   expect blockage.dead_ends == wanted.filter(item => not @steps.any(step => step.output == item))
-  expect blockage.steps.map(blocked => @distance(target, @steps[blocked.step].output)).is_sorted()
-  expect blockage.dead_ends.map(item => @distance(target, item)).is_sorted()
+  expect blockage.steps.map(blocked => @distance(targets, @steps[blocked.step].output)).is_sorted()
+  expect blockage.dead_ends.map(item => @distance(targets, item)).is_sorted()
 }
 
 // Returns none if the target is too costly.
@@ -157,7 +162,7 @@ fn Problem.check(self, target: Item) {
     }
     :blocked(blockage) => {
       expect least is none
-      @check_blockage(target, blockage)
+      @check_blockage([target], blockage)
     }
   }
 }
@@ -259,5 +264,147 @@ test "adding a step anywhere in the list never raises a cost" {
     var after = copy before
     after.steps.insert(rng.below(before.steps.size + 1), random_step(edit rng, has_amounts))
     for target in 0..6 { expect after.rank(target) <= before.rank(target) }
+  }
+}
+
+// Returns none if the order is too costly.
+fn Problem.plan(self, order: [Quantity<Item>]) -> OrderOutcome<Item>? {
+  cheapest.plan(@steps, @have, order, @measure) catch TooCostly(_) { return none }
+}
+
+// Counts the item in the tree of steps under one of the line's item.
+fn Problem.count_under(self, plan: Plan<Item>, at: Size, item: Item) -> i128 {
+  line = plan.lines[at]
+  if line.item == item { return 1 }
+  step = line.step else return 0
+  var count: i128 = 0
+  for i, input in @steps[step].inputs {
+    count += capped(input.amount * @count_under(plan, line.sources[i], item))
+  }
+
+  capped(count)
+}
+
+fn Problem.check_amounts(self, order: [Quantity<Item>], plan: Plan<Item>) {
+  for line in plan.lines {
+    var count: i128 = 0
+    for entry in order {
+      root = plan.lines.find_where(other => other.item == entry.item) else panic("it has no line")
+      count += capped(entry.amount * @count_under(plan, root, line.item))
+    }
+
+    expect match line.amount {
+      :exactly(n) => n == count and count < Int.max_value()
+      :too_many => count >= Int.max_value()
+    }
+  }
+}
+
+// Follows the plan from top to bottom, unless it has too many of something to count.
+fn Problem.carry_out(self, order: [Quantity<Item>], plan: Plan<Item>) {
+  var stock = List<i128>.filled(6, 0), spent: i128 = 0
+  for line in plan.lines {
+    :exactly(runs) = line.amount else return
+    if line.step is some(step) {
+      spent += i128(runs) * @steps[step].cost
+      for input in @steps[step].inputs { stock[input.item] -= i128(runs) * input.amount }
+      expect stock.all(left => left >= 0)
+    }
+
+    stock[line.item] += runs
+  }
+
+  for entry in order { stock[entry.item] -= entry.amount }
+  expect stock.all(left => left == 0)
+  expect @measure is :max or spent == plan.cost
+}
+
+fn Problem.check_order(self, order: [Quantity<Item>]) {
+  var impossible = List<Item>()
+  for entry in order {
+    if @least_cost(entry.item) is none { impossible.push_unique(entry.item) }
+  }
+
+  if not impossible.is_empty() {
+    some(:blocked(found)) = @plan(order) else panic("it should be blocked")
+    expect found.items == impossible
+    @check_blockage(impossible, found.blockage)
+    return
+  }
+
+  whole = CountedStep<Item> { inputs: order, output: 0, cost: 0 }
+  least = @charge(whole, items(order).filter_map(item => @least_cost(item)))
+  if least >= cost_limit {
+    expect @plan(order) is none
+    return
+  }
+
+  some(:planned(plan)) = @plan(order) else panic("it should be planned")
+  expect plan.cost == least
+  @check_lines(
+    items(order),
+    plan.lines.map(line => Line {
+      item: line.item,
+      cost: line.cost,
+      step: line.step,
+      sources: line.sources,
+    }),
+  )
+  @check_amounts(order, plan)
+  @carry_out(order, plan)
+  for line in plan.lines {
+    some(:made(alone)) = @find(line.item) else panic("it should be made alone")
+    expect alone.cost == line.cost and alone.lines.last()?.step == line.step
+  }
+}
+
+fn random_order(edit rng: random.Rng) -> List<Quantity<Item>> {
+  var order = List<Quantity<Item>>()
+  for _ in 0..rng.below(5) { order.push(random_quantity(edit rng, true)) }
+  order
+}
+
+// With free steps, ties are common, and amounts outgrow the total.
+test "every plan agrees with the model, on random recipe books" {
+  measure = each(Measure.all)
+  has_free_steps = each(false, true)
+  var rng = random.new(5)
+  for _ in 0..1_000 {
+    var problem = random_problem(edit rng, measure, true)
+    if has_free_steps {
+      for edit step in problem.steps { step.cost = rng.below(2) }
+    }
+
+    for _ in 0..4 { problem.check_order(random_order(edit rng)) }
+  }
+}
+
+test "every plan agrees with the model" (
+  recipes: CountedRecipes,
+  have: Inputs,
+  order: Quantities,
+  measure: Measure,
+) {
+  steps = recipes.map(((inputs, output, cost)) => CountedStep<Item> { inputs, output, cost })
+  Problem { steps, have, measure }.check_order(order)
+}
+
+fn Problem.rank_order(self, order: [Quantity<Item>]) -> i128 {
+  outcome = @plan(order) else return cost_limit
+  match outcome {
+    :planned(plan) => plan.cost
+    :blocked(_) => i128(cost_limit) + 1
+  }
+}
+
+test "adding a step anywhere in the list never raises an order's total" {
+  measure = each(Measure.all)
+  var rng = random.new(6)
+  for _ in 0..1_000 {
+    before = random_problem(edit rng, measure, true)
+    var after = copy before
+    after.steps.insert(rng.below(before.steps.size + 1), random_step(edit rng, true))
+    order = random_order(edit rng)
+    expect after.rank_order(order) <= before.rank_order(order)
   }
 }
