@@ -1,6 +1,6 @@
 // Runs the package on a million steps, in the shapes that would show a quadratic loop or a deep
 // recursion, and checks each answer and how long it takes.
-import cheapest { Measure, Step }
+import cheapest { CountedStep, Measure, Quantity, Step }
 import random
 
 const size = 1_000_000
@@ -18,7 +18,10 @@ fn check(shape: Str, steps: [Step<Int>], have: [Int], measure: Measure, expected
     :blocked(blockage) => "{blockage.steps.size} blocked, {blockage.dead_ends.size} dead ends"
   }
 
-  elapsed = Clock.monotonic() - start
+  report(shape, answer, expected, Clock.monotonic() - start)
+}
+
+fn report(shape: Str, answer: Str, expected: Str, elapsed: Duration) {
   Console.print("{shape}: {answer}, in {elapsed}")
   if answer != expected { fail WrongAnswer { shape, answer } }
   if elapsed > time_limit { fail TooSlow { shape } }
@@ -71,9 +74,94 @@ fn check_tangle() {
   check("a random tangle", steps, [0], :sum, "costs {costs[size / 4]}")
 }
 
+// `amount_of` gives the amount to expect of each item, or none if it's too many to count.
+fn check_order(
+  shape: Str,
+  steps: [CountedStep<Int>],
+  have: [Int],
+  order: [Quantity<Int>],
+  measure: Measure,
+  expected: Str,
+  amount_of: fn(Int) -> Int?,
+) {
+  start = Clock.monotonic()
+  answer = match cheapest.plan(steps, have, order, measure) {
+    :planned(plan) => {
+      right = plan.lines.count(line => match line.amount {
+        :exactly(n) => amount_of(line.item) == n
+        :too_many => amount_of(line.item) is none
+      })
+
+      "costs {plan.cost}, {right} of {plan.lines.size} amounts right"
+    }
+    :blocked(found) => "{found.items.size} items and {found.blockage.steps.size} steps blocked"
+  }
+
+  report(shape, answer, expected, Clock.monotonic() - start)
+}
+
+// Each item is made from the one before, and every one of them is ordered.
+fn check_ordered_chain() {
+  steps =
+    List.filled_by(size, n => CountedStep<Int> { inputs: [Quantity(n, 1)], output: n + 1, cost: 1 })
+  order = List.filled_by(size, n => Quantity(n + 1, 1))
+  expected = "costs 500000500000, 1000001 of 1000001 amounts right"
+  check_order(
+    "an order of a whole chain",
+    steps,
+    [0],
+    order,
+    :sum,
+    expected,
+    k => min(size + 1 - k, size),
+  )
+
+  blocked = "{size} items and {size} steps blocked"
+  check_order("the same with no start", steps, [], order.reversed(), :sum, blocked, _ => none)
+}
+
+// Each item needs 2^40 of the one before, so all but the last two are too many to count.
+fn check_huge_amounts() {
+  steps = List.filled_by(size, n => CountedStep<Int> {
+    inputs: [Quantity(n, 1 << 40)],
+    output: n + 1,
+    cost: 1,
+  })
+
+  expected = "costs {size}, 1000001 of 1000001 amounts right"
+  check_order("huge amounts", steps, [0], [Quantity(size, 1)], :max, expected, k => match size - k {
+    0 => 1
+    1 => 1 << 40
+    else => none
+  })
+
+  start = Clock.monotonic()
+  is_made = cheapest.find_counted(steps, [0], size, :max) is :made(made) and made.cost == size
+  report("one target with huge amounts", "{is_made}", "true", Clock.monotonic() - start)
+}
+
+// One step lists the same input a million times, and the order lists its output as often.
+fn check_repeats() {
+  steps = [CountedStep<Int> { inputs: List.filled(size, Quantity(0, 3)), output: 1, cost: 1 }]
+  order = List.filled(size, Quantity(1, 2))
+  expected = "costs {2 * size}, 2 of 2 amounts right"
+  check_order(
+    "many repeats",
+    steps,
+    [0],
+    order,
+    :sum,
+    expected,
+    k => [6 * size * size, 2 * size][k],
+  )
+}
+
 fn main() {
   check_chain()
   check_wide_step()
   check_rivals()
   check_tangle()
+  check_ordered_chain()
+  check_huge_amounts()
+  check_repeats()
 }
