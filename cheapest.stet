@@ -180,6 +180,14 @@ pub fn find_counted<Item: Key + Copy + Owned>(
   target: Item,
   measure: Measure,
 ) -> Outcome<Item> fails TooCostly uses nothing {
+  spec asked = Problem { steps: plain_steps(steps), have, measure, amounts: input_amounts(steps) }
+
+  claim if succeeds { asked.is_answer(target, result) }
+  claim if fails { asked.costs_at_least(target, cost_limit) }
+  claim (succeeds and result is :blocked(_)) == not asked.can_make(target)
+  claim never panics
+  claim terminates
+
   answer(
     Problem { steps: plain_steps(steps), have, measure, amounts: input_amounts(steps) },
     target,
@@ -188,6 +196,10 @@ pub fn find_counted<Item: Key + Copy + Owned>(
 
 fn answer<Item: Key + Copy + Owned>(problem: Problem<Item>, target: Item) -> Outcome<Item>
     fails TooCostly {
+  claim if succeeds { problem.is_answer(target, result) }
+  claim if fails { problem.costs_at_least(target, cost_limit) }
+  claim (succeeds and result is :blocked(_)) == not problem.can_make(target)
+
   found = search.run(problem, [target])
   position = found.positions.get(target)
     else return :blocked(blockage.explain(problem, [target], found.positions))

@@ -1,8 +1,8 @@
-// A law about two calls of `find`. This file is only here for its proofs, and users can't import
-// it.
-import ./cheapest { Line, Measure, Step }
+// A law about two calls of each function. This file is only here for its proofs, and users can't
+// import it.
+import ./cheapest { CountedStep, Line, Measure, Step }
 import ./internal/lemmas
-import ./rules { Candidate, Problem }
+import ./rules { Candidate, Problem, input_amounts, plain_steps }
 
 // A generic function is only proved for the types that it's called with.
 pub fn holds_for_text(
@@ -42,9 +42,12 @@ fn adding_steps_never_raises_a_cost<Item: Key + Copy + Owned>(
   proved require every step in steps { more.has(step) }
   claim result
 
+  spec asked = Problem { steps, have, measure }
+  spec larger = Problem { steps: more, have, measure }
+
   first = cheapest.find(steps, have, target, measure) catch _ {
     // A target that's too costly has no cost to raise, but it has to stay within reach.
-    proof stays_in_reach(Problem { steps, have, measure }, more, target)
+    proof stays_in_reach(asked, larger, target)
     outcome = cheapest.find(more, have, target, measure) catch _ { return true }
     return outcome is :made(_)
   }
@@ -52,7 +55,7 @@ fn adding_steps_never_raises_a_cost<Item: Key + Copy + Owned>(
   :made(before) = first else return true
 
   // The old derivation still works, so it's among those that the second answer has to match.
-  proof carries_over(Problem { steps, have, measure }, more, before.lines)
+  proof carries_over(asked, larger, before.lines)
 
   second = cheapest.find(more, have, target, measure) catch _ { return false }
 
@@ -60,34 +63,132 @@ fn adding_steps_never_raises_a_cost<Item: Key + Copy + Owned>(
   after.cost <= before.cost
 }
 
-// The same lines, with each step's position looked up in `more`.
+pub fn holds_with_amounts_for_text(
+  steps: [CountedStep<Text>],
+  more: [CountedStep<Text>],
+  have: [Text],
+  target: Text,
+  measure: Measure,
+) -> Bool {
+  proved require every step in steps { more.has(step) }
+  claim result
+
+  holds_with_amounts(steps, more, have, target, measure)
+}
+
+pub fn holds_with_amounts_for_int(
+  steps: [CountedStep<Int>],
+  more: [CountedStep<Int>],
+  have: [Int],
+  target: Int,
+  measure: Measure,
+) -> Bool {
+  proved require every step in steps { more.has(step) }
+  claim result
+
+  holds_with_amounts(steps, more, have, target, measure)
+}
+
+fn holds_with_amounts<Item: Key + Copy + Owned>(
+  steps: [CountedStep<Item>],
+  more: [CountedStep<Item>],
+  have: [Item],
+  target: Item,
+  measure: Measure,
+) -> Bool {
+  proved require every step in steps { more.has(step) }
+  claim result
+
+  spec asked = Problem { steps: plain_steps(steps), have, measure, amounts: input_amounts(steps) }
+  spec larger = Problem { steps: plain_steps(more), have, measure, amounts: input_amounts(more) }
+  proof keeps_counted_steps(steps, more, asked, larger)
+
+  first = cheapest.find_counted(steps, have, target, measure) catch _ {
+    proof stays_in_reach(asked, larger, target)
+    outcome = cheapest.find_counted(more, have, target, measure) catch _ { return true }
+    return outcome is :made(_)
+  }
+
+  :made(before) = first else return true
+  proof carries_over(asked, larger, before.lines)
+  second = cheapest.find_counted(more, have, target, measure) catch _ { return false }
+
+  :made(after) = second else return false
+  after.cost <= before.cost
+}
+
+spec fn is_same_step<Item: Key + Copy + Owned>(
+  problem: Problem<Item>,
+  at: Int,
+  larger: Problem<Item>,
+  to: Int,
+) -> Bool {
+  0 <= at < problem.steps.size
+    and 0 <= to < larger.steps.size
+    and problem.steps[at] == larger.steps[to]
+    and problem.amounts_for(at) == larger.amounts_for(to)
+}
+
+// `larger` is the same problem, but may have more steps.
+spec fn is_part_of<Item: Key + Copy + Owned>(
+  problem: Problem<Item>,
+  larger: Problem<Item>,
+) -> Bool {
+  larger.have == problem.have
+    and larger.measure == problem.measure
+    and larger.steps.size <= 1 << 48
+    and every at in 0..problem.steps.size {
+      any to in 0..larger.steps.size { is_same_step(problem, at, larger, to) }
+    }
+}
+
+proof fn keeps_counted_steps<Item: Key + Copy + Owned>(
+  steps: [CountedStep<Item>],
+  more: [CountedStep<Item>],
+  problem: Problem<Item>,
+  larger: Problem<Item>,
+) {
+  require steps.size <= 1 << 48, more.size <= 1 << 48, every step in steps { more.has(step) }
+  require problem.steps == plain_steps(steps), problem.amounts == input_amounts(steps)
+  require larger.steps == plain_steps(more), larger.amounts == input_amounts(more)
+  require larger.have == problem.have, larger.measure == problem.measure
+  claim is_part_of(problem, larger)
+
+  prove every at in 0..steps.size {
+    every to in 0..more.size {
+      if steps[at] == more[to] { is_same_step(problem, at, larger, to) }
+    }
+  }
+}
+
+// The same lines, with each step's position looked up in `larger`.
 spec fn renumbered<Item: Key + Copy + Owned>(
   lines: [Line<Item>],
-  steps: [Step<Item>],
-  more: [Step<Item>],
+  problem: Problem<Item>,
+  larger: Problem<Item>,
 ) -> [Line<Item>] {
-  lines.map(line => Line { ..line, step: new_position(line.step, steps, more) })
+  lines.map(line => Line { ..line, step: new_position(line.step, problem, larger) })
 }
 
 spec fn new_position<Item: Key + Copy + Owned>(
   position: Size?,
-  steps: [Step<Item>],
-  more: [Step<Item>],
+  problem: Problem<Item>,
+  larger: Problem<Item>,
 ) -> Size? {
-  step = try steps.get(try position)
-  Size.of(try more.find_where(other => other == step))
+  at = try position
+  Size.of(
+    try range_list(0, larger.steps.size).find_where(to => is_same_step(problem, at, larger, to))
+  )
 }
 
 proof fn carries_over<Item: Key + Copy + Owned>(
   problem: Problem<Item>,
-  more: [Step<Item>],
+  larger: Problem<Item>,
   lines: [Line<Item>],
 ) {
-  spec larger = Problem { ..problem, steps: more }
-  spec moved = renumbered(lines, problem.steps, more)
+  spec moved = renumbered(lines, problem, larger)
 
-  require more.size <= 1 << 48, every step in problem.steps { more.has(step) }
-  require problem.is_derivation(lines)
+  require is_part_of(problem, larger), problem.is_derivation(lines)
 
   claim larger.is_derivation(moved)
   claim if problem.is_priced(lines) { larger.is_priced(moved) }
@@ -96,26 +197,35 @@ proof fn carries_over<Item: Key + Copy + Owned>(
     larger.follows(moved, at)
       and larger.true_cost(moved, moved[at]) == problem.true_cost(lines, lines[at])
   } by {
-    lemmas.cheaper_inputs(
-      problem.measure,
-      lines,
-      lines[at].sources,
-      moved,
-      lines[at].sources,
-      problem.amounts_for(lines[at].step else 0),
-    )
+    if lines[at].step is some(step) {
+      prove moved[at].step is some(to) and is_same_step(problem, step, larger, to)
+      sources = lines[at].sources
+      lemmas.cheaper_inputs(
+        problem.measure,
+        lines,
+        sources,
+        moved,
+        sources,
+        problem.amounts_for(step),
+      )
+      lemmas.cheaper_inputs(
+        problem.measure,
+        moved,
+        sources,
+        lines,
+        sources,
+        problem.amounts_for(step),
+      )
+    }
   }
 }
 
 proof fn stays_in_reach<Item: Key + Copy + Owned>(
   problem: Problem<Item>,
-  more: [Step<Item>],
+  larger: Problem<Item>,
   item: Item,
 ) {
-  spec larger = Problem { ..problem, steps: more }
-
-  require more.size <= 1 << 48, every step in problem.steps { more.has(step) }
-  require problem.can_make(item)
+  require is_part_of(problem, larger), problem.can_make(item)
 
   claim larger.can_make(item)
 
@@ -124,8 +234,8 @@ proof fn stays_in_reach<Item: Key + Copy + Owned>(
       larger.can_make(item)
     }
   } by {
-    carries_over(problem, more, other.lines)
-    moved = Candidate { lines: renumbered(other.lines, problem.steps, more) }
+    carries_over(problem, larger, other.lines)
+    moved = Candidate { lines: renumbered(other.lines, problem, larger) }
     prove larger.is_derivation(moved.lines) and moved.lines.any(line => line.item == item)
   }
 }

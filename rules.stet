@@ -2,7 +2,9 @@
 
 pub module
 
-import ./cheapest { Amount, Blockage, BlockedStep, CountedStep, Line, Measure, Step }
+import ./cheapest {
+  Amount, Blockage, BlockedStep, CountedStep, Line, Measure, Outcome, Step, cost_limit,
+}
 
 // What `find` is given, apart from its target.
 pub data Problem<Item: Key + Copy + Owned> {
@@ -20,6 +22,13 @@ pub fn Problem.amounts_for(self, step: Int) -> [Amount] {
 
 // A Problem holds counted steps as these two lists.
 pub fn plain_steps<Item: Key + Copy + Owned>(steps: [CountedStep<Item>]) -> List<Step<Item>> {
+  claim result.size == steps.size and every at, step in steps {
+    result[at].output == step.output
+      and result[at].cost == step.cost
+      and result[at].inputs.size == step.inputs.size
+      and every i, input in step.inputs { result[at].inputs[i] == input.item }
+  }
+
   steps.map(step => Step {
     inputs: step.inputs.map(input => input.item),
     output: step.output,
@@ -28,6 +37,11 @@ pub fn plain_steps<Item: Key + Copy + Owned>(steps: [CountedStep<Item>]) -> List
 }
 
 pub fn input_amounts<Item: Key + Copy + Owned>(steps: [CountedStep<Item>]) -> List<List<Amount>> {
+  claim result.size == steps.size and every at, step in steps {
+    result[at].size == step.inputs.size
+      and every i, input in step.inputs { result[at][i] == input.amount }
+  }
+
   steps.map(step => step.inputs.map(input => input.amount))
 }
 
@@ -282,7 +296,40 @@ pub spec fn Problem.is_nearest_first_for(self, targets: [Item], blockage: Blocka
     }
 }
 
-// The rest are the same terms, for a single target.
+// The lines can be followed, repeat no item, and get each one in the cheapest way.
+pub spec fn Problem.are_best(self, lines: [Line<Item>]) -> Bool {
+  @is_derivation(lines)
+    and @is_priced(lines)
+    and has_no_repeats(lines)
+    and @makes_nothing_in_hand(lines)
+    and is_cheapest_first(lines)
+    and @breaks_ties_in_order(lines)
+    and every line in lines { @costs_at_least(line.item, line.cost) }
+}
+
+// The blockage has just what's in the targets' way, once each and nearest first.
+pub spec fn Problem.explains(self, targets: [Item], blockage: Blockage<Item>) -> Bool {
+  (every blocked in blockage.steps { @is_blocked(blocked) })
+    and @traces_back_for(targets, blockage.steps)
+    and @has_dead_ends_for(targets, blockage)
+    and lists_each_once(blockage)
+    and @is_nearest_first_for(targets, blockage)
+}
+
+// All that `find` claims of what it returns.
+pub spec fn Problem.is_answer(self, target: Item, outcome: Outcome<Item>) -> Bool {
+  match outcome {
+    :made(derivation) => @are_best(derivation.lines)
+      and has_no_spare_lines(derivation.lines)
+      and derivation.lines.last() is some(last)
+      and last.item == target
+      and last.cost == derivation.cost
+      and derivation.cost < cost_limit
+    :blocked(blockage) => @explains([target], blockage)
+  }
+}
+
+// The rest are the blockage's terms again, for a single target.
 
 pub spec fn is_wanted<Item: Key + Copy + Owned>(
   item: Item,
