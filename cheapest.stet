@@ -7,8 +7,8 @@ import ./internal/search
 import ./internal/tally
 import ./internal/trim
 import ./rules {
-  Problem, has_no_repeats, has_no_spare_lines, is_cheapest_first, lists_each_once, plain_steps,
-  input_amounts,
+  Problem, has_just_needed_lines, has_no_repeats, has_no_spare_lines, input_amounts,
+  is_cheapest_first, items_of, lines_of, lists_each_once, plain_steps, total_of,
 }
 
 // A cost can't be negative, since a loop of steps could then make an item cheaper without end.
@@ -219,6 +219,33 @@ pub fn plan<Item: Key + Copy + Owned>(
   order: [Quantity<Item>],
   measure: Measure,
 ) -> OrderOutcome<Item> fails TooCostly uses nothing {
+  spec asked = Problem { steps: plain_steps(steps), have, measure, amounts: input_amounts(steps) }
+
+  // The lines keep a derivation's rules, and are just those that the order needs.
+  claim if succeeds and result is :planned(made) {
+    asked.are_best(lines_of(made)) and has_just_needed_lines(lines_of(made), items_of(order))
+  }
+
+  // The amounts and the total are exact. The terms are in order_rules.stet.
+  claim if succeeds and result is :planned(made) { asked.is_counted(order, made) }
+  claim if succeeds and result is :planned(made) {
+    made.cost == total_of(measure, lines_of(made), order) and made.cost < cost_limit
+  }
+
+  // No other way is cheaper.
+  claim if succeeds and result is :planned(made) { asked.totals_at_least(order, made.cost) }
+  claim if fails { asked.totals_at_least(order, cost_limit) }
+
+  // An order is blocked exactly when some of it can't be made.
+  claim (succeeds and result is :blocked(_))
+    == any entry in order { not asked.can_make(entry.item) }
+  claim if succeeds and result is :blocked(blocked) {
+    asked.lists_impossible(order, blocked.items) and asked.explains(blocked.items, blocked.blockage)
+  }
+
+  claim never panics
+  claim terminates
+
   plain = plain_steps(steps)
   amounts = input_amounts(steps)
   problem = Problem { steps: plain, have, measure, amounts }
@@ -232,10 +259,19 @@ pub fn plan<Item: Key + Copy + Owned>(
     })
   }
 
-  needed = trim.needed_lines(found.lines, targets.map(target => found.positions[target]))
+  positions = targets.map(target => found.positions[target])
+  needed = trim.needed_lines(found.lines, positions)
+  proof trim.is_still_derivation(problem, found.lines, needed.lines)
+  prove positions.map(root => found.lines[root].item) == items_of(order)
+  prove search.are_cheapest(problem, needed.lines)
 
   // An order is priced as a free step would be, with the ordered items as its inputs.
   cost = search.price(0, needed.roots, order.map(entry => entry.amount), needed.lines, measure)
+  proof tally.total_is_least(problem, order, needed.roots, needed.lines, cost)
   if cost == cost_limit { fail TooCostly {} }
-  :planned(Plan { cost, lines: tally.with_amounts(problem, order, needed.roots, needed.lines) })
+  proof tally.is_within_total(problem, order, needed.roots, needed.lines)
+  prove problem.are_best(needed.lines)
+  made = Plan { cost, lines: tally.with_amounts(problem, order, needed.roots, needed.lines) }
+  prove lines_of(made) == needed.lines
+  :planned(made)
 }

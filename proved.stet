@@ -1,8 +1,11 @@
 // A law about two calls of each function. This file is only here for its proofs, and users can't
 // import it.
-import ./cheapest { CountedStep, Line, Measure, Step }
+import ./cheapest { CountedStep, Line, Measure, Quantity, Step }
 import ./internal/lemmas
-import ./rules { Candidate, Problem, input_amounts, plain_steps }
+import ./rules {
+  Candidate, Problem, cost_in, has_lines_for, input_amounts, items_of, lines_of, plain_steps,
+  total_of,
+}
 
 // A generic function is only proved for the types that it's called with.
 pub fn holds_for_text(
@@ -114,6 +117,64 @@ fn holds_with_amounts<Item: Key + Copy + Owned>(
   second = cheapest.find_counted(more, have, target, measure) catch _ { return false }
 
   :made(after) = second else return false
+  after.cost <= before.cost
+}
+
+pub fn holds_for_orders_of_text(
+  steps: [CountedStep<Text>],
+  more: [CountedStep<Text>],
+  have: [Text],
+  order: [Quantity<Text>],
+  measure: Measure,
+) -> Bool {
+  proved require every step in steps { more.has(step) }
+  claim result
+
+  holds_for_orders(steps, more, have, order, measure)
+}
+
+pub fn holds_for_orders_of_int(
+  steps: [CountedStep<Int>],
+  more: [CountedStep<Int>],
+  have: [Int],
+  order: [Quantity<Int>],
+  measure: Measure,
+) -> Bool {
+  proved require every step in steps { more.has(step) }
+  claim result
+
+  holds_for_orders(steps, more, have, order, measure)
+}
+
+fn holds_for_orders<Item: Key + Copy + Owned>(
+  steps: [CountedStep<Item>],
+  more: [CountedStep<Item>],
+  have: [Item],
+  order: [Quantity<Item>],
+  measure: Measure,
+) -> Bool {
+  proved require every step in steps { more.has(step) }
+  claim result
+
+  spec asked = Problem { steps: plain_steps(steps), have, measure, amounts: input_amounts(steps) }
+  spec larger = Problem { steps: plain_steps(more), have, measure, amounts: input_amounts(more) }
+  proof keeps_counted_steps(steps, more, asked, larger)
+  prove every entry in order {
+    if asked.can_make(entry.item) { larger.can_make(entry.item) }
+  } by {
+    stays_in_reach(asked, larger, entry.item)
+  }
+
+  first = cheapest.plan(steps, have, order, measure) catch _ {
+    outcome = cheapest.plan(more, have, order, measure) catch _ { return true }
+    return outcome is :planned(_)
+  }
+
+  :planned(before) = first else return true
+  proof total_carries_over(asked, larger, order, lines_of(before))
+  second = cheapest.plan(more, have, order, measure) catch _ { return false }
+
+  :planned(after) = second else return false
   after.cost <= before.cost
 }
 
@@ -237,5 +298,41 @@ proof fn stays_in_reach<Item: Key + Copy + Owned>(
     carries_over(problem, larger, other.lines)
     moved = Candidate { lines: renumbered(other.lines, problem, larger) }
     prove larger.is_derivation(moved.lines) and moved.lines.any(line => line.item == item)
+  }
+}
+
+// The old plan's lines still fill the order, so their total is one that a new plan has to match.
+proof fn total_carries_over<Item: Key + Copy + Owned>(
+  problem: Problem<Item>,
+  larger: Problem<Item>,
+  order: [Quantity<Item>],
+  lines: [Line<Item>],
+) {
+  require is_part_of(problem, larger), problem.is_derivation(lines), problem.is_priced(lines)
+  require has_lines_for(lines, items_of(order))
+  claim every cost: Int {
+    if larger.totals_at_least(order, cost) { cost <= total_of(problem.measure, lines, order) }
+  }
+
+  carries_over(problem, larger, lines)
+  moved = Candidate { lines: renumbered(lines, problem, larger) }
+  prove has_lines_for(moved.lines, items_of(order))
+  has_same_total(problem.measure, order, lines, moved.lines)
+}
+
+proof fn has_same_total<Item: Key + Copy + Owned>(
+  measure: Measure,
+  order: [Quantity<Item>],
+  lines: [Line<Item>],
+  moved: [Line<Item>],
+) {
+  require moved.size == lines.size
+  require every at, line in lines { moved[at].item == line.item and moved[at].cost == line.cost }
+  claim total_of(measure, moved, order) == total_of(measure, lines, order)
+  decreases order.size
+
+  if order.last() is some(last) {
+    prove cost_in(moved, last.item) == cost_in(lines, last.item)
+    has_same_total(measure, order[..order.size - 1], lines, moved)
   }
 }

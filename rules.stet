@@ -2,8 +2,11 @@
 
 pub module
 
+part order_rules
+
 import ./cheapest {
-  Amount, Blockage, BlockedStep, CountedStep, Line, Measure, Outcome, Step, cost_limit,
+  Amount, Blockage, BlockedStep, CountedStep, Line, Measure, Outcome, Plan, Quantity, Step,
+  amount_limit, cost_limit,
 }
 
 // What `find` is given, apart from its target.
@@ -170,16 +173,19 @@ pub spec fn has_no_spare_lines<Item: Key + Copy + Owned>(lines: [Line<Item>]) ->
   }
 }
 
+pub spec fn has_lines_for<Item: Key + Copy + Owned>(lines: [Line<Item>], targets: [Item]) -> Bool {
+  every target in targets { lines.any(line => line.item == target) }
+}
+
 // Each target has a line, and each other line supplies a later one.
 pub spec fn has_just_needed_lines<Item: Key + Copy + Owned>(
   lines: [Line<Item>],
   targets: [Item],
 ) -> Bool {
-  (every target in targets { lines.any(line => line.item == target) })
-    and every at in 0..lines.size {
-      targets.has(lines[at].item)
-        or any later in at + 1..lines.size { lines[later].sources.any(source => source == at) }
-    }
+  has_lines_for(lines, targets) and every at in 0..lines.size {
+    targets.has(lines[at].item)
+      or any later in at + 1..lines.size { lines[later].sources.any(source => source == at) }
+  }
 }
 
 // No step is taken for an item that's in hand.

@@ -2,7 +2,7 @@
 part blockage_order
 
 import ../cheapest { Blockage, BlockedStep, Step }
-import ../rules { Problem, is_wanted_for, lists_each_once }
+import ../rules { Problem, is_in_sequence, is_wanted_for, lists_each_once }
 
 // `settled` has every item that can be made, and no target is among them.
 pub fn explain<Item: Key + Copy + Owned>(
@@ -116,9 +116,20 @@ pub fn missing_among<Item: Key + Copy + Owned>(
     result.has(item) == (items.has(item) and not settled.has(item))
   }
 
-  claim result.all_distinct(item => item)
+  claim result.all_distinct(item => item), is_in_sequence(result, items)
 
-  Set.of(items.filter(item => not settled.has(item))).into_list()
+  var missing = Set<Item>()
+  for at, item in items {
+    invariant every other: Item {
+      missing.has(other) == (items[..at].has(other) and not settled.has(other))
+    }
+
+    invariant is_in_sequence(missing.keys(), items)
+
+    if not settled.has(item) { missing.add(item) }
+  }
+
+  missing.into_list()
 }
 
 spec fn lists<Item: Owned>(blocked: [BlockedStep<Item>], step: Int) -> Bool {

@@ -10,6 +10,16 @@ pub spec fn is_priced_to_limit<Item: Key + Copy + Owned>(
   every line in lines { line.cost == min(problem.true_cost(lines, line), cost_limit) }
 }
 
+// The sources are the lines for the first few inputs.
+pub spec fn supplies<Item: Key + Copy + Owned>(
+  lines: [Line<Item>],
+  sources: [Size],
+  inputs: [Item],
+) -> Bool {
+  sources.size <= inputs.size
+    and every i, source in sources { source < lines.size and lines[source].item == inputs[i] }
+}
+
 // If no input costs more, then neither do all of them together.
 pub proof fn cheaper_inputs<Item: Key + Copy + Owned>(
   measure: Measure,

@@ -7,7 +7,7 @@ part search_proof
 
 import ../cheapest { Amount, Cost, Line, Measure, Step, cost_limit }
 import ../rules { Candidate, Problem, cost_of_amounts, is_cheapest_first }
-import ./lemmas { is_priced_to_limit }
+import ./lemmas { is_priced_to_limit, supplies }
 
 // The items that are settled, cheapest first, and the position of each one's line. A cost of
 // cost_limit stands for that much or more.

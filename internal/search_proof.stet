@@ -1,16 +1,6 @@
 // The search's invariants, and why they make its answers complete and cheapest.
 part of search
 
-// The sources are the lines for the first few inputs.
-spec fn supplies<Item: Key + Copy + Owned>(
-  lines: [Line<Item>],
-  sources: [Size],
-  inputs: [Item],
-) -> Bool {
-  sources.size <= inputs.size
-    and every i, source in sources { source < lines.size and lines[source].item == inputs[i] }
-}
-
 spec fn Agenda.is_fair(self, problem: Problem<Item>, lines: [Line<Item>], offer: Offer) -> Bool {
   step = problem.steps.get(offer.step) else return false
   sources = @sources.get(offer.step) else return false

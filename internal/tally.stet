@@ -1,6 +1,15 @@
 // Works out how many of each line's item an order needs.
-import ../cheapest { Amount, Count, Line, PlanLine, Quantity, amount_limit }
-import ../rules { Problem }
+part tally_proof
+
+import ../cheapest {
+  Amount, Cost, Line, Measure, Plan, PlanLine, Quantity, amount_limit, cost_limit,
+}
+import ../rules {
+  Candidate, Problem, amount_among, amounts_of, cost_in, cost_of_amounts, has_just_needed_lines,
+  has_lines_for, has_no_repeats, is_cheapest_first, items_of, total_of,
+}
+import ./lemmas { is_priced_to_limit, supplies }
+import ./search { are_cheapest }
 
 // A count stops at amount_limit, which stands for that many or more. An item that's too many to
 // count needs at least as many of each input, so no other count is thrown off.
@@ -13,16 +22,25 @@ pub fn with_amounts<Item: Key + Copy + Owned>(
   roots: [Size],
   lines: [Line<Item>],
 ) -> List<PlanLine<Item>> {
-  var counts = List<Tally>.filled(lines.size, 0)
-  add_uses(edit counts, roots, order.map(entry => entry.amount), 1)
-
-  // Only later lines use an item, so its count is complete by the time that its line is reached.
-  for at in reverse 0..lines.size {
-    step = lines[at].step else continue
-    runs = counts[at]
-    add_uses(edit counts, lines[at].sources, problem.amounts_for(step), runs)
+  proved require problem.is_derivation(lines), has_no_repeats(lines)
+  proved require has_just_needed_lines(lines, items_of(order))
+  proved require roots.size == order.size, supplies(lines, roots, items_of(order))
+  claim result.size == lines.size and every at, line in lines {
+    result[at].item == line.item
+      and result[at].cost == line.cost
+      and result[at].step == line.step
+      and result[at].sources == line.sources
   }
 
+  claim every at, line in result {
+    match line.amount {
+      :exactly(amount) => amount == problem.true_amount(order, lines, at) and amount < amount_limit
+      :too_many => problem.true_amount(order, lines, at) >= amount_limit
+    }
+  }
+
+  counts = count_lines(problem, order, roots, lines)
+  prove every at in 0..lines.size { counts[at] >= 1 } by { is_in_demand(problem, order, lines, at) }
   List.filled_by(lines.size, at => PlanLine {
     item: lines[at].item,
     cost: lines[at].cost,
@@ -32,8 +50,72 @@ pub fn with_amounts<Item: Key + Copy + Owned>(
   })
 }
 
+// Only later lines use an item, so one pass from the end has each count ready when it's needed.
+fn count_lines<Item: Key + Copy + Owned>(
+  problem: Problem<Item>,
+  order: [Quantity<Item>],
+  roots: [Size],
+  lines: [Line<Item>],
+) -> List<Tally> {
+  proved require problem.is_derivation(lines), has_no_repeats(lines)
+  proved require roots.size == order.size, supplies(lines, roots, items_of(order))
+  claim result.size == lines.size and every at in 0..lines.size {
+    result[at] == min(problem.true_amount(order, lines, at), amount_limit)
+  }
+
+  var counts = List<Tally>.filled(lines.size, 0)
+  add_uses(edit counts, roots, order.map(entry => entry.amount), 1)
+  prove every k in 0..lines.size {
+    counts[k] == min(problem.demand(order, lines, lines.size, lines[k].item), amount_limit)
+  } by {
+    is_same_by_item(lines, roots, items_of(order), amounts_of(order), k)
+  }
+
+  for at in reverse 0..lines.size {
+    invariant counts.size == lines.size and every k in 0..lines.size {
+      counts[k] == min(problem.demand(order, lines, max(at, k + 1), lines[k].item), amount_limit)
+    }
+
+    step = lines[at].step else continue
+    runs = counts[at]
+    spec before = counts
+    add_uses(edit counts, lines[at].sources, problem.amounts_for(step), runs)
+    prove every k in 0..lines.size {
+      counts[k] == min(problem.demand(order, lines, max(at, k + 1), lines[k].item), amount_limit)
+    } by {
+      is_same_by_item(
+        lines,
+        lines[at].sources,
+        problem.steps[step].inputs,
+        problem.amounts_for(step),
+        k,
+      )
+      if k < at {
+        stays_capped(
+          problem.demand(order, lines, at + 1, lines[k].item),
+          problem.true_amount(order, lines, at),
+          problem.amount_used(lines[at], lines[k].item),
+        )
+      } else {
+        prove amount_from(lines[at].sources, problem.amounts_for(step), k) == 0
+      }
+    }
+  }
+
+  counts
+}
+
 fn add_uses(edit counts: List<Tally>, sources: [Size], amounts: [Amount], runs: Tally) {
+  proved require every source in sources { source < counts.size }
+  claim counts.size == old counts.size and every k in 0..counts.size {
+    counts[k] == min((old counts)[k] + runs * amount_from(sources, amounts, k), amount_limit)
+  }
+
   for i, source in sources {
-    counts[source] = counts[source].saturating_add(runs.saturating_mul(amounts[i]))
+    invariant counts.size == old counts.size and every k in 0..counts.size {
+      counts[k] == min((old counts)[k] + runs * amount_from(sources[..i], amounts, k), amount_limit)
+    }
+
+    counts[source] = counts[source].saturating_add(runs.saturating_mul(amounts.get(i) else 1))
   }
 }

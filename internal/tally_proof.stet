@@ -1,0 +1,168 @@
+// Why a plan's amounts and its total are right.
+part of tally
+
+// Adds up the amounts that the line at `at` supplies.
+spec fn amount_from(sources: [Size], amounts: [Amount], at: Int) -> Int {
+  claim result >= 0
+  claim (result > 0) == sources.any(source => source == at)
+
+  last = sources.last() else return 0
+  others = amount_from(sources[..sources.size - 1], amounts, at)
+  if last == at { others + (amounts.get(sources.size - 1) else 1) } else { others }
+}
+
+// An item has one line, so counting by line is counting by item.
+proof fn is_same_by_item<Item: Key + Copy + Owned>(
+  lines: [Line<Item>],
+  sources: [Size],
+  items: [Item],
+  amounts: [Amount],
+  at: Int,
+) {
+  require has_no_repeats(lines), 0 <= at < lines.size
+  require sources.size == items.size, supplies(lines, sources, items)
+  claim amount_from(sources, amounts, at) == amount_among(items, amounts, lines[at].item)
+  decreases sources.size
+
+  last = sources.size - 1
+  if last >= 0 {
+    is_same_by_item(lines, sources[..last], items[..last], amounts, at)
+  }
+}
+
+// Stopping at the limit early gives the same count as stopping there at the end.
+proof fn stays_capped(count: Int, runs: Int, used: Int) {
+  require count >= 0, runs >= 0, used >= 0
+  claim min(min(count, amount_limit) + min(runs, amount_limit) * used, amount_limit)
+    == min(count + runs * used, amount_limit)
+}
+
+proof fn demand_only_falls<Item: Key + Copy + Owned>(
+  problem: Problem<Item>,
+  order: [Quantity<Item>],
+  lines: [Line<Item>],
+  from: Int,
+  later: Int,
+  item: Item,
+) {
+  require 0 <= from <= later <= lines.size
+  claim problem.demand(order, lines, from, item) >= problem.demand(order, lines, later, item)
+  decreases later - from
+
+  if from < later {
+    demand_only_falls(problem, order, lines, from + 1, later, item)
+  }
+}
+
+// A line's item is ordered, or is used by a later line that's in demand itself.
+proof fn is_in_demand<Item: Key + Copy + Owned>(
+  problem: Problem<Item>,
+  order: [Quantity<Item>],
+  lines: [Line<Item>],
+  at: Int,
+) {
+  require problem.is_derivation(lines), has_just_needed_lines(lines, items_of(order))
+  require 0 <= at < lines.size
+  claim problem.true_amount(order, lines, at) >= 1
+  decreases lines.size - at
+
+  item = lines[at].item
+  demand_only_falls(problem, order, lines, at + 1, lines.size, item)
+  prove every later in at + 1..lines.size {
+    if lines[later].sources.any(source => source == at) {
+      problem.true_amount(order, lines, at) >= 1
+    }
+  } by {
+    is_in_demand(problem, order, lines, later)
+    prove problem.amount_used(lines[later], item) >= 1
+    prove problem.demand(order, lines, later, item) >= 1
+    demand_only_falls(problem, order, lines, at + 1, later, item)
+  }
+}
+
+// If no ordered item is cheaper in `other`, then neither is the order.
+proof fn compare_totals<Item: Key + Copy + Owned>(
+  measure: Measure,
+  order: [Quantity<Item>],
+  amounts: [Amount],
+  roots: [Size],
+  lines: [Line<Item>],
+  other: [Line<Item>],
+) {
+  spec total = cost_of_amounts(measure, lines, roots, amounts)
+
+  require roots.size == order.size, order.size <= amounts.size
+  require every i, entry in order {
+    amounts[i] == entry.amount
+      and roots[i] < lines.size
+      and lines[roots[i]].cost <= cost_in(other, entry.item)
+  }
+
+  claim total <= total_of(measure, other, order)
+  claim if every i, entry in order { lines[roots[i]].cost == cost_in(other, entry.item) } {
+    total == total_of(measure, other, order)
+  }
+
+  decreases order.size
+
+  last = order.size - 1
+  if last >= 0 {
+    compare_totals(measure, order[..last], amounts, roots[..last], lines, other)
+  }
+}
+
+pub proof fn total_is_least<Item: Key + Copy + Owned>(
+  problem: Problem<Item>,
+  order: [Quantity<Item>],
+  roots: [Size],
+  lines: [Line<Item>],
+  cost: Int,
+) {
+  spec total = cost_of_amounts(problem.measure, lines, roots, amounts_of(order))
+
+  require roots.size == order.size, supplies(lines, roots, items_of(order))
+  require are_cheapest(problem, lines), has_no_repeats(lines), cost <= total
+
+  claim total == total_of(problem.measure, lines, order)
+  claim problem.totals_at_least(order, cost)
+
+  prove every i, entry in order { lines[roots[i]].cost == cost_in(lines, entry.item) }
+  compare_totals(problem.measure, order, amounts_of(order), roots, lines, lines)
+  prove every other: Candidate<Item> {
+    if problem.is_derivation(other.lines)
+        and problem.is_priced(other.lines)
+        and has_lines_for(other.lines, items_of(order)) {
+      total_of(problem.measure, other.lines, order) >= cost
+    }
+  } by {
+    prove every i, entry in order { lines[roots[i]].cost <= cost_in(other.lines, entry.item) } by {
+      prove items_of(order)[i] == entry.item
+      prove problem.costs_at_least(entry.item, lines[roots[i]].cost)
+    }
+
+    compare_totals(problem.measure, order, amounts_of(order), roots, lines, other.lines)
+  }
+}
+
+// The last line is ordered, so no line costs more than the total, and none was cut off at the
+// limit.
+pub proof fn is_within_total<Item: Key + Copy + Owned>(
+  problem: Problem<Item>,
+  order: [Quantity<Item>],
+  roots: [Size],
+  lines: [Line<Item>],
+) {
+  require roots.size == order.size, supplies(lines, roots, items_of(order))
+  require has_no_repeats(lines),
+    is_cheapest_first(lines),
+    has_just_needed_lines(lines, items_of(order))
+  require is_priced_to_limit(problem, lines)
+  require cost_of_amounts(problem.measure, lines, roots, amounts_of(order)) < cost_limit
+  claim problem.is_priced(lines)
+
+  lemmas.costs_at_least_each_input(problem.measure, lines, roots, amounts_of(order))
+  if lines.last() is some(last) {
+    prove items_of(order).has(last.item)
+    prove last.cost < cost_limit
+  }
+}
