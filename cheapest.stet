@@ -232,6 +232,12 @@ pub fn plan<Item: Key + Copy + Owned>(
     made.cost == total_of(measure, lines_of(made), order) and made.cost < cost_limit
   }
 
+  // If I carry the plan out, I never run short, I'm left with my order, and I pay the total.
+  claim if succeeds and result is :planned(made) { asked.balances(order, lines_of(made)) }
+  claim if succeeds and result is :planned(made) and measure is :sum {
+    asked.spending(order, lines_of(made), made.lines.size) == made.cost
+  }
+
   // No other way is cheaper.
   claim if succeeds and result is :planned(made) { asked.totals_at_least(order, made.cost) }
   claim if fails { asked.totals_at_least(order, cost_limit) }
@@ -271,6 +277,8 @@ pub fn plan<Item: Key + Copy + Owned>(
   if cost == cost_limit { fail TooCostly {} }
   proof tally.is_within_total(problem, order, needed.roots, needed.lines)
   prove problem.are_best(needed.lines)
+  proof tally.is_balanced(problem, order, needed.lines)
+  proof tally.spends_the_total(problem, order, needed.roots, needed.lines)
   made = Plan { cost, lines: tally.with_amounts(problem, order, needed.roots, needed.lines) }
   prove lines_of(made) == needed.lines
   :planned(made)

@@ -84,6 +84,49 @@ pub spec fn Problem.is_counted(self, order: [Quantity<Item>], plan: Plan<Item>) 
   }
 }
 
+// How many of the item I hold after carrying out the first `count` lines, starting with nothing.
+pub spec fn Problem.stock(
+  self,
+  order: [Quantity<Item>],
+  lines: [Line<Item>],
+  count: Int,
+  item: Item,
+) -> Int {
+  decreases count
+
+  line = lines.get(count - 1) else return 0
+  runs = @true_amount(order, lines, count - 1)
+  left = @stock(order, lines, count - 1, item) - runs * @amount_used(line, item)
+  if line.item == item { left + runs } else { left }
+}
+
+// I hold all that each line uses up before I start it, and I end with exactly the order.
+pub spec fn Problem.balances(self, order: [Quantity<Item>], lines: [Line<Item>]) -> Bool {
+  opaque
+
+  every item: Item {
+    @stock(order, lines, lines.size, item) == amount_ordered(order, item)
+      and every at, line in lines {
+        @stock(order, lines, at, item) >= @true_amount(order, lines, at) * @amount_used(line, item)
+      }
+  }
+}
+
+// What I pay for the first `count` lines, if each run of a step costs just the step's own cost.
+pub spec fn Problem.spending(
+  self,
+  order: [Quantity<Item>],
+  lines: [Line<Item>],
+  count: Int,
+) -> Int {
+  decreases count
+
+  line = lines.get(count - 1) else return 0
+  earlier = @spending(order, lines, count - 1)
+  position = line.step else return earlier
+  earlier + @true_amount(order, lines, count - 1) * (@steps.get(position)?.cost else 0)
+}
+
 // What the item's first line says that it costs.
 pub spec fn cost_in<Item: Key + Copy + Owned>(lines: [Line<Item>], item: Item) -> Int {
   at = lines.find_where(line => line.item == item) else return 0

@@ -20,6 +20,8 @@ pub data Problem<Item: Key + Copy + Owned> {
 }
 
 pub fn Problem.amounts_for(self, step: Int) -> [Amount] {
+  claim if @amounts.get(step) is some(given) { result == given } else { result.is_empty() }
+
   if 0 <= step < @amounts.size { @amounts[step] } else { [] }
 }
 

@@ -1,12 +1,12 @@
 // Works out how many of each line's item an order needs.
-part tally_proof
+part tally_balance, tally_proof
 
 import ../cheapest {
   Amount, Cost, Line, Measure, Plan, PlanLine, Quantity, amount_limit, cost_limit,
 }
 import ../rules {
-  Candidate, Problem, amount_among, amounts_of, cost_in, cost_of_amounts, has_just_needed_lines,
-  has_lines_for, has_no_repeats, is_cheapest_first, items_of, total_of,
+  Candidate, Problem, amount_among, amount_ordered, amounts_of, cost_in, cost_of_amounts,
+  has_just_needed_lines, has_lines_for, has_no_repeats, is_cheapest_first, items_of, total_of,
 }
 import ./lemmas { is_priced_to_limit, supplies }
 import ./search { are_cheapest }
