@@ -19,11 +19,7 @@ pub data Problem<Item: Key + Copy + Owned> {
   amounts: [List<Amount>] = [],
 }
 
-pub fn Problem.amounts_for(self, step: Int) -> [Amount] {
-  claim if @amounts.get(step) is some(given) { result == given } else { result.is_empty() }
-
-  if 0 <= step < @amounts.size { @amounts[step] } else { [] }
-}
+pub spec fn Problem.amounts_for(self, step: Int) -> [Amount] { @amounts.get(step) else [] }
 
 // A Problem holds counted steps as these two lists.
 pub fn plain_steps<Item: Key + Copy + Owned>(steps: [CountedStep<Item>]) -> List<Step<Item>> {

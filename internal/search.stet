@@ -198,10 +198,19 @@ fn Agenda.advance(edit self, problem: Problem<Item>, settled: Settled<Item>, ste
   if gather(edit @sources[step], problem.steps[step].inputs, settled) is some(lacking) {
     @waiting.get_or_insert(problem.steps[step].inputs[lacking], []).push(step)
   } else {
-    amounts = problem.amounts_for(step)
+    amounts = step_amounts(problem, step)
     cost = price(problem.steps[step].cost, @sources[step], amounts, settled.lines, problem.measure)
     @offers.push(Offer { cost, step }, is_better)
   }
+}
+
+// Claims use `amounts_for` in place of this. If a `proved require` reached ordinary code, an
+// importer's release couldn't tell that it returns, and wouldn't use the claims that rule out
+// panics.
+pub fn step_amounts<Item: Key + Copy + Owned>(problem: Problem<Item>, step: Size) -> [Amount] {
+  claim result == problem.amounts_for(step)
+
+  if step < problem.amounts.size { problem.amounts[step] } else { [] }
 }
 
 // Finds the lines for as many more inputs as it can, and returns the position of the first input

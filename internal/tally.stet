@@ -9,7 +9,7 @@ import ../rules {
   has_just_needed_lines, has_lines_for, has_no_repeats, is_cheapest_first, items_of, total_of,
 }
 import ./lemmas { is_priced_to_limit, supplies }
-import ./search { are_cheapest }
+import ./search { are_cheapest, step_amounts }
 
 // A count stops at amount_limit, which stands for that many or more. An item that's too many to
 // count needs at least as many of each input, so no other count is thrown off.
@@ -79,7 +79,7 @@ fn count_lines<Item: Key + Copy + Owned>(
     step = lines[at].step else continue
     runs = counts[at]
     spec before = counts
-    add_uses(edit counts, lines[at].sources, problem.amounts_for(step), runs)
+    add_uses(edit counts, lines[at].sources, step_amounts(problem, step), runs)
     prove every k in 0..lines.size {
       counts[k] == min(problem.demand(order, lines, max(at, k + 1), lines[k].item), amount_limit)
     } by {

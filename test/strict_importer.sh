@@ -56,3 +56,51 @@ fn main() {
 END
 stet release
 test "$(out/main)" = "made in 3"
+
+# The same goes for amounts and orders.
+cat >src/main.stet <<'END'
+must not panic
+must only panic explicitly
+must terminate
+must be proved
+
+import local/cheapest { CountedStep, Quantity }
+import local/cheapest/rules { Problem, input_amounts, lines_of, plain_steps }
+
+data Image { format: Text, width: Int }
+type Asset = upload | image(Image)
+
+fn plan(
+  steps: [CountedStep<Asset>],
+  have: [Asset],
+  order: [Quantity<Asset>],
+) -> cheapest.OrderOutcome<Asset> fails cheapest.TooCostly {
+  spec asked = Problem {
+    steps: plain_steps(steps),
+    have,
+    measure: :sum,
+    amounts: input_amounts(steps),
+  }
+
+  claim if succeeds and result is :planned(made) {
+    asked.balances(order, lines_of(made)) and asked.totals_at_least(order, made.cost)
+  }
+
+  cheapest.plan(steps, have, order, :sum)
+}
+
+fn main() {
+  thumbnail: Asset = :image(Image { format: "png", width: 64 })
+  steps: List<CountedStep<Asset>> = [
+    CountedStep { inputs: [Quantity(:upload, 2)], output: thumbnail, cost: 3 },
+  ]
+
+  have: List<Asset> = [:upload]
+  if cheapest.find_counted(steps, have, thumbnail, :sum) is :made(derivation)
+      and plan(steps, have, [Quantity(thumbnail, 5)]) is :planned(made) {
+    Console.print("one in {derivation.cost}, five in {made.cost}")
+  }
+}
+END
+stet release
+test "$(out/main)" = "one in 3, five in 15"
