@@ -1,5 +1,5 @@
 # cheapest
-Finds the cheapest way to make something, when a step may need several inputs at once, as a crafting recipe or a data conversion does. You list the steps and what you have. You get back the cheapest derivation of a target, or the steps that are blocked and the inputs that they lack.
+Finds the cheapest way to make something, when a step may need several inputs at once, as a crafting recipe or a data conversion does. You list the steps and what you have. You get back the cheapest derivation of a target, or the steps that are blocked and the inputs that they lack. You can also plan a whole order, with amounts.
 
 Add it to a Stet program with `stet add DIR local/cheapest`, where DIR is this folder.
 
@@ -23,10 +23,11 @@ fn main() {
 This prints `ore: 0`, `coal: 2`, `bar: 7` and `blade: 17`. Without the ore, it prints `nothing makes ore`. demo/main.stet is a longer example.
 
 ## The question
-`find(steps, have, target, measure)` is the only function.
+`find(steps, have, target, measure)` asks about one target.
 - An item can be anything that can be a Map's key and borrows nothing, such as a Text, an Int or a variant, but not a Str.
 - A step's cost is a whole number, 0 or more. Check one from outside with `cheapest.Cost.of(n)`.
-- Name an input twice to need two of it. A step with no inputs is something that you can buy.
+- Name an input twice to need two of it, or give it an amount, as below. A step with no inputs is something that you can buy.
+- One run of a step makes one item.
 - The items in `have` are free, and never run out.
 
 | Measure | An item costs its step's cost, plus | It suits |
@@ -47,8 +48,60 @@ The dead ends aren't a shopping list. You may need just some of them, if several
 
 For n steps, and m inputs and items in hand, a call takes about m + n log n time. A million steps of three inputs each, with Int items, take a second or two.
 
+## Amounts
+A `CountedStep` is a step with an amount for each input, as in `Quantity("ore", 5_000)`. `find_counted` is `find` for such steps, and `step.counted()` turns a plain step into one.
+- An amount is a whole number, 1 or more. Check one from outside with `cheapest.Amount.of(n)`.
+- It counts as naming the input that many times. So it's charged that many times under `:sum`, and once under `:max`. If a step lists an input twice, the amounts add up.
+- A line has one source for each input as its step lists it, whatever the amount.
+- One run of a step still makes one item.
+
+## Orders
+`plan(steps, have, order, measure)` plans a list of items, each with an amount. If the order lists an item twice, the amounts add up.
+
+```stet
+import local/cheapest { CountedStep, Quantity }
+
+fn main() {
+  steps: List<CountedStep<Text>> = [
+    CountedStep { inputs: [Quantity("ore", 2), Quantity("coal", 1)], output: "bar", cost: 5 },
+    CountedStep { inputs: [], output: "coal", cost: 2 },
+    CountedStep { inputs: [Quantity("bar", 3)], output: "blade", cost: 3 },
+    CountedStep { inputs: [Quantity("bar", 5), Quantity("coal", 2)], output: "shield", cost: 10 },
+  ]
+
+  have: List<Text> = ["ore"]
+  order: List<Quantity<Text>> = [Quantity("blade", 40), Quantity("shield", 12)]
+  match cheapest.plan(steps, have, order, :sum) {
+    :planned(plan) => {
+      for line in plan.lines {
+        action = if line.step is none { "take" } else if line.sources.is_empty() { "buy" } else { "make" }
+        match line.amount {
+          :exactly(amount) => Console.print("{action} {amount} {line.item}")
+          :too_many => Console.print("{action} more {line.item} than can be counted")
+        }
+      }
+
+      Console.print("total: {plan.cost}")
+    }
+    :blocked(blocked) => Console.print("can't make {blocked.items.join(", ")}")
+  }
+}
+```
+The order prints `take 360 ore`, `buy 204 coal`, `make 180 bar`, `make 40 blade`, `make 12 shield` and `total: 1548`. With nothing in hand, it prints `can't make blade, shield`.
+
+**`:planned(plan)`** has the total `cost`, and one line for each item that the order needs. They run from cheapest to dearest, each after its inputs. An empty order has no lines, and costs 0.
+- A line says all that a derivation's does, with the `cost` of one of its item. Each item has the cost and the step that it has when it's asked for alone.
+- Its `amount` is what's ordered of the item, plus what the later lines use up. That's how often to run its step, or how many to take from what's in hand. It's `:exactly(n)`, or `:too_many` if it's `amount_limit` (2^63 - 1) or more. The other amounts are still exact.
+- Under `:sum`, the total is each ordered amount times its item's cost, summed. Under `:max`, it's the dearest ordered item's cost.
+
+**`:blocked(blocked)`** has the ordered `items` that can't be made, once each and in the order's sequence, and one `blockage` with all of them as its targets.
+
+`plan` fails with `TooCostly` if all of the order can be made, but its total is `cost_limit` or more.
+
+Time and memory don't grow with the amounts. There's one search for the whole order, which stops at its dearest item.
+
 ## What's proved
-These hold under both measures, for any steps. All but the last are stated on `find` in cheapest.stet, in terms that rules.stet defines.
+These hold under both measures, for any steps, with or without amounts. All but the last are stated on `find` and `find_counted` in cheapest.stet, in terms that rules.stet defines.
 - A derivation ends with the target, has no line that it doesn't need, and puts each step after all of its inputs.
 - No item is derived from itself, and no step is taken for an item that's in hand.
 - Lines run from cheapest to dearest.
@@ -57,19 +110,33 @@ These hold under both measures, for any steps. All but the last are stated on `f
 - A target is reported as blocked exactly when there's no way to make it, and as too costly only if no way costs less than the limit.
 - A blockage lists just the steps in the target's way, just those of their inputs that can't be made, and just the dead ends among those items and the target.
 - A blockage lists no step or dead end twice, and no missing input twice for one step. Its steps and its dead ends each run nearest the target first, counting the fewest blocked steps in between.
-- `find` always ends, and never panics, given enough memory.
+- A call always ends, and never panics, given enough memory.
 - Adding steps, anywhere in the list, never raises a target's cost or puts it out of reach (proved.stet).
 
-The compiler also checks that `find` uses no clock, random numbers or other port, so the same input always gives the same answer.
+These hold for orders. All but the last are stated on `plan`, in terms that order_rules.stet defines.
+- A plan has one line for each item that the order needs, and no others. Its lines keep the rules above: each comes after its inputs, they run cheapest first, what's in hand isn't made, and ties go the same way.
+- Each line's cost is exact, and there's no cheaper way to make even one of its item.
+- Each amount is what's ordered plus what the later lines use up. It's marked as too many exactly when that's 2^63 - 1 or more.
+- A plan balances. Carried out from top to bottom, it never runs short, and leaves exactly the order. Where an amount is too many to count, this is about the true number.
+- The total is as described above, and no other derivation of the ordered items comes to less. Under `:sum`, it's also just what you pay for all the runs of the steps.
+- An order is blocked exactly when some of it can't be made, and is too costly only if no way comes to less than the limit.
+- A blocked order lists just the items that can't be made, once each and in sequence. Its blockage keeps the rules above, counting from whichever of them is closest.
+- A call always ends, and never panics, given enough memory.
+- Adding steps never raises an order's total or puts it out of reach (proved.stet).
+
+The compiler also checks that these calls use no clock, random numbers or other port, so the same input always gives the same answer.
 
 The proofs are checked for items of Text and of Int. For another type of item the code is the same, but these claims aren't proved again. Your program's release proves what the package's own functions require of each other, which can add ten seconds the first time.
 
-To rely on one of those rules for your own items, claim it on a function of yours that calls `find`, as test/strict_importer.sh does. Your program can also say `must terminate` and `must not panic`. The second rules out a recursive type of item, since hashing one could use up the stack.
+To rely on one of those rules for your own items, claim it on a function of yours that makes the call, as test/strict_importer.sh does. Your program can also say `must terminate` and `must not panic`. The second rules out a recursive type of item, since hashing one could use up the stack.
 
 ## What's only tested
 - A step's missing inputs come in the order that it names them.
 - Where a free step can lose a tie, whether it does. There are just a few examples.
-- The speed, on a million steps in seven shapes (test/large.stet). Each has to give the right answer within 30 seconds.
-- A program that imports the package can be released, with items of Text or of its own type, and the example above prints what this page says (test/importer.sh). So can one that has `must` lines, and claims of its own (test/strict_importer.sh).
+- Where that tie is open, an item still has the same step in a plan as when it's asked for alone, and with an amount as when its input is named that many times.
+- `step.counted()` gives the same step.
+- The speed, on a million steps or inputs in twelve shapes, five of them with amounts (test/large.stet). Each has to give the right answer within 30 seconds.
+- A program that imports the package can be released, with items of Text or of its own type, and the examples above print what this page says (test/importer.sh). So can one that has `must` lines, and claims of its own (test/strict_importer.sh).
+- A program from before there were amounts still builds, and gets the same answers (test/old_importer.sh). NOTES.md has the one exception.
 
-The tests also compare thousands of answers, with their ties and their order, against a model that tries every derivation. It shares no definitions with the claims.
+The tests also compare thousands of answers and plans, with their ties and their order, against a model that tries every derivation. It shares no definitions with the claims.

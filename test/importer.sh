@@ -17,7 +17,11 @@ expect_output() {
   printf '%s\n' "$1" | diff -u - "$scratch/printed"
 }
 
-readme_example() { sed -n '/^```stet$/,/^```$/p' "$package/README.md" | grep -v '^```'; }
+# Prints the README's first example, or the one whose number is given.
+readme_example() {
+  awk -v wanted="${1:-1}" '/^```/ { inside = /stet/ && ++seen == wanted; next } inside' \
+    "$package/README.md"
+}
 
 # Prints each quoted line of the README's sentence that begins with the first argument.
 readme_says() { grep -o "$1 [^.]*" "$package/README.md" | grep -o '`[^`]*`' | tr -d '`'; }
@@ -33,6 +37,12 @@ for rule in 'must not panic' 'must terminate'; do
   { printf '%s\n\n' "$rule" && readme_example; } >src/main.stet
   expect_output "$(readme_says 'This prints')"
 done
+
+readme_example 2 >src/main.stet
+expect_output "$(readme_says 'The order prints')"
+
+readme_example 2 | sed 's/= \["ore"\]$/= []/' >src/main.stet
+expect_output "$(readme_says 'With nothing in hand, it prints')"
 
 # A release proves parts of the package again for each type of item, so try one of the user's own.
 cat >src/main.stet <<'END'
