@@ -2,7 +2,6 @@
 
 ## Open questions about the spec
 - **May `Step` itself gain a field for amounts?** We assume not. Today's programs have to build, and Stet refuses a pattern such as `Step { inputs, output, cost }` once a field is added. So a step with amounts is a `CountedStep`, and `find_counted` asks today's question of those.
-- **May `rules.Problem` gain one?** We assume so, since it only bundles a question for claims. Programs that build one are unaffected, but a pattern that lists all of its fields now needs a `..`.
 
 ## Rules that must always hold
 These hold with amounts too, and for orders.

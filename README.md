@@ -137,6 +137,6 @@ To rely on one of those rules for your own items, claim it on a function of your
 - `step.counted()` gives the same step.
 - The speed, on a million steps or inputs in twelve shapes, five of them with amounts (test/large.stet). Each has to give the right answer within 30 seconds.
 - A program that imports the package can be released, with items of Text or of its own type, and the examples above print what this page says (test/importer.sh). So can one that has `must` lines, and claims of its own (test/strict_importer.sh).
-- A program from before there were amounts still builds, and gets the same answers (test/old_importer.sh). NOTES.md has the one exception.
+- A program from before there were amounts still builds, with its own proofs, and gets the same answers (test/old_importer.sh).
 
 The tests also compare thousands of answers and plans, with their ties and their order, against a model that tries every derivation. It shares no definitions with the claims.

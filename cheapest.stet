@@ -7,7 +7,7 @@ import ./internal/search
 import ./internal/tally
 import ./internal/trim
 import ./rules {
-  Problem, has_just_needed_lines, has_no_repeats, has_no_spare_lines, input_amounts,
+  CountedProblem, Problem, has_just_needed_lines, has_no_repeats, has_no_spare_lines, input_amounts,
   is_cheapest_first, items_of, lines_of, lists_each_once, plain_steps, total_of,
 }
 
@@ -126,7 +126,7 @@ pub fn find<Item: Key + Copy + Owned>(
   spec asked = Problem { steps, have, measure }
 
   // A derivation can be followed to the target, and states its true cost. The terms are in
-  // rules.stet.
+  // rules.stet and plain_rules.stet.
   claim if succeeds and result is :made(derivation) {
     asked.is_derivation(derivation.lines)
       and asked.is_priced(derivation.lines)
@@ -170,7 +170,7 @@ pub fn find<Item: Key + Copy + Owned>(
   claim never panics
   claim terminates
 
-  answer(Problem { steps, have, measure }, target)
+  answer(CountedProblem { steps, have, measure, amounts: [] }, target)
 }
 
 // Does what `find` does, for steps with amounts.
@@ -180,7 +180,12 @@ pub fn find_counted<Item: Key + Copy + Owned>(
   target: Item,
   measure: Measure,
 ) -> Outcome<Item> fails TooCostly uses nothing {
-  spec asked = Problem { steps: plain_steps(steps), have, measure, amounts: input_amounts(steps) }
+  spec asked = CountedProblem {
+    steps: plain_steps(steps),
+    have,
+    measure,
+    amounts: input_amounts(steps),
+  }
 
   claim if succeeds { asked.is_answer(target, result) }
   claim if fails { asked.costs_at_least(target, cost_limit) }
@@ -189,12 +194,12 @@ pub fn find_counted<Item: Key + Copy + Owned>(
   claim terminates
 
   answer(
-    Problem { steps: plain_steps(steps), have, measure, amounts: input_amounts(steps) },
+    CountedProblem { steps: plain_steps(steps), have, measure, amounts: input_amounts(steps) },
     target,
   )
 }
 
-fn answer<Item: Key + Copy + Owned>(problem: Problem<Item>, target: Item) -> Outcome<Item>
+fn answer<Item: Key + Copy + Owned>(problem: CountedProblem<Item>, target: Item) -> Outcome<Item>
     fails TooCostly {
   claim if succeeds { problem.is_answer(target, result) }
   claim if fails { problem.costs_at_least(target, cost_limit) }
@@ -219,7 +224,12 @@ pub fn plan<Item: Key + Copy + Owned>(
   order: [Quantity<Item>],
   measure: Measure,
 ) -> OrderOutcome<Item> fails TooCostly uses nothing {
-  spec asked = Problem { steps: plain_steps(steps), have, measure, amounts: input_amounts(steps) }
+  spec asked = CountedProblem {
+    steps: plain_steps(steps),
+    have,
+    measure,
+    amounts: input_amounts(steps),
+  }
 
   // The lines keep a derivation's rules, and are just those that the order needs.
   claim if succeeds and result is :planned(made) {
@@ -254,7 +264,7 @@ pub fn plan<Item: Key + Copy + Owned>(
 
   plain = plain_steps(steps)
   amounts = input_amounts(steps)
-  problem = Problem { steps: plain, have, measure, amounts }
+  problem = CountedProblem { steps: plain, have, measure, amounts }
   targets = order.map(entry => entry.item)
   found = search.run(problem, targets)
   items = blockage.missing_among(targets, found.positions)

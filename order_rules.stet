@@ -38,7 +38,7 @@ pub spec fn amount_ordered<Item: Key + Copy + Owned>(order: [Quantity<Item>], it
 }
 
 // How many of the item one run of the line's step uses up.
-pub spec fn Problem.amount_used(self, line: Line<Item>, item: Item) -> Int {
+pub spec fn CountedProblem.amount_used(self, line: Line<Item>, item: Item) -> Int {
   claim result >= 0
 
   position = line.step else return 0
@@ -47,7 +47,7 @@ pub spec fn Problem.amount_used(self, line: Line<Item>, item: Item) -> Int {
 }
 
 // What's ordered of the item, plus what the lines use up from position `from` on.
-pub spec fn Problem.demand(
+pub spec fn CountedProblem.demand(
   self,
   order: [Quantity<Item>],
   lines: [Line<Item>],
@@ -63,7 +63,7 @@ pub spec fn Problem.demand(
 }
 
 // What's ordered of the line's item, plus what the later lines use up.
-pub spec fn Problem.true_amount(
+pub spec fn CountedProblem.true_amount(
   self,
   order: [Quantity<Item>],
   lines: [Line<Item>],
@@ -74,7 +74,7 @@ pub spec fn Problem.true_amount(
 }
 
 // Each line states its true amount, or says that it's too many to count just if it is.
-pub spec fn Problem.is_counted(self, order: [Quantity<Item>], plan: Plan<Item>) -> Bool {
+pub spec fn CountedProblem.is_counted(self, order: [Quantity<Item>], plan: Plan<Item>) -> Bool {
   every at, line in plan.lines {
     match line.amount {
       :exactly(amount) =>
@@ -85,7 +85,7 @@ pub spec fn Problem.is_counted(self, order: [Quantity<Item>], plan: Plan<Item>) 
 }
 
 // How many of the item I hold after carrying out the first `count` lines, starting with nothing.
-pub spec fn Problem.stock(
+pub spec fn CountedProblem.stock(
   self,
   order: [Quantity<Item>],
   lines: [Line<Item>],
@@ -101,7 +101,7 @@ pub spec fn Problem.stock(
 }
 
 // I hold all that each line uses up before I start it, and I end with exactly the order.
-pub spec fn Problem.balances(self, order: [Quantity<Item>], lines: [Line<Item>]) -> Bool {
+pub spec fn CountedProblem.balances(self, order: [Quantity<Item>], lines: [Line<Item>]) -> Bool {
   opaque
 
   every item: Item {
@@ -113,7 +113,7 @@ pub spec fn Problem.balances(self, order: [Quantity<Item>], lines: [Line<Item>])
 }
 
 // What I pay for the first `count` lines, if each run of a step costs just the step's own cost.
-pub spec fn Problem.spending(
+pub spec fn CountedProblem.spending(
   self,
   order: [Quantity<Item>],
   lines: [Line<Item>],
@@ -148,7 +148,7 @@ pub spec fn total_of<Item: Key + Copy + Owned>(
 }
 
 // No derivation that has all of the ordered items comes to less than `cost`.
-pub spec fn Problem.totals_at_least(self, order: [Quantity<Item>], cost: Int) -> Bool {
+pub spec fn CountedProblem.totals_at_least(self, order: [Quantity<Item>], cost: Int) -> Bool {
   opaque
 
   every other: Candidate<Item> {
@@ -161,7 +161,7 @@ pub spec fn Problem.totals_at_least(self, order: [Quantity<Item>], cost: Int) ->
 }
 
 // `items` has just the ordered items that can't be made, by where the order first lists each.
-pub spec fn Problem.lists_impossible(self, order: [Quantity<Item>], items: [Item]) -> Bool {
+pub spec fn CountedProblem.lists_impossible(self, order: [Quantity<Item>], items: [Item]) -> Bool {
   (every item: Item {
     items.has(item) == (items_of(order).has(item) and not @can_make(item))
   }) and is_in_sequence(items, items_of(order))

@@ -3,7 +3,7 @@
 import ./cheapest { CountedStep, Line, Measure, Quantity, Step }
 import ./internal/lemmas
 import ./rules {
-  Candidate, Problem, cost_in, has_lines_for, input_amounts, items_of, lines_of, plain_steps,
+  Candidate, CountedProblem, cost_in, has_lines_for, input_amounts, items_of, lines_of, plain_steps,
   total_of,
 }
 
@@ -45,8 +45,8 @@ fn adding_steps_never_raises_a_cost<Item: Key + Copy + Owned>(
   proved require every step in steps { more.has(step) }
   claim result
 
-  spec asked = Problem { steps, have, measure }
-  spec larger = Problem { steps: more, have, measure }
+  spec asked = CountedProblem { steps, have, measure, amounts: [] }
+  spec larger = CountedProblem { steps: more, have, measure, amounts: [] }
 
   first = cheapest.find(steps, have, target, measure) catch _ {
     // A target that's too costly has no cost to raise, but it has to stay within reach.
@@ -102,8 +102,20 @@ fn holds_with_amounts<Item: Key + Copy + Owned>(
   proved require every step in steps { more.has(step) }
   claim result
 
-  spec asked = Problem { steps: plain_steps(steps), have, measure, amounts: input_amounts(steps) }
-  spec larger = Problem { steps: plain_steps(more), have, measure, amounts: input_amounts(more) }
+  spec asked = CountedProblem {
+    steps: plain_steps(steps),
+    have,
+    measure,
+    amounts: input_amounts(steps),
+  }
+
+  spec larger = CountedProblem {
+    steps: plain_steps(more),
+    have,
+    measure,
+    amounts: input_amounts(more),
+  }
+
   proof keeps_counted_steps(steps, more, asked, larger)
 
   first = cheapest.find_counted(steps, have, target, measure) catch _ {
@@ -156,8 +168,20 @@ fn holds_for_orders<Item: Key + Copy + Owned>(
   proved require every step in steps { more.has(step) }
   claim result
 
-  spec asked = Problem { steps: plain_steps(steps), have, measure, amounts: input_amounts(steps) }
-  spec larger = Problem { steps: plain_steps(more), have, measure, amounts: input_amounts(more) }
+  spec asked = CountedProblem {
+    steps: plain_steps(steps),
+    have,
+    measure,
+    amounts: input_amounts(steps),
+  }
+
+  spec larger = CountedProblem {
+    steps: plain_steps(more),
+    have,
+    measure,
+    amounts: input_amounts(more),
+  }
+
   proof keeps_counted_steps(steps, more, asked, larger)
   prove every entry in order {
     if asked.can_make(entry.item) { larger.can_make(entry.item) }
@@ -179,9 +203,9 @@ fn holds_for_orders<Item: Key + Copy + Owned>(
 }
 
 spec fn is_same_step<Item: Key + Copy + Owned>(
-  problem: Problem<Item>,
+  problem: CountedProblem<Item>,
   at: Int,
-  larger: Problem<Item>,
+  larger: CountedProblem<Item>,
   to: Int,
 ) -> Bool {
   0 <= at < problem.steps.size
@@ -192,8 +216,8 @@ spec fn is_same_step<Item: Key + Copy + Owned>(
 
 // `larger` is the same problem, but may have more steps.
 spec fn is_part_of<Item: Key + Copy + Owned>(
-  problem: Problem<Item>,
-  larger: Problem<Item>,
+  problem: CountedProblem<Item>,
+  larger: CountedProblem<Item>,
 ) -> Bool {
   larger.have == problem.have
     and larger.measure == problem.measure
@@ -206,8 +230,8 @@ spec fn is_part_of<Item: Key + Copy + Owned>(
 proof fn keeps_counted_steps<Item: Key + Copy + Owned>(
   steps: [CountedStep<Item>],
   more: [CountedStep<Item>],
-  problem: Problem<Item>,
-  larger: Problem<Item>,
+  problem: CountedProblem<Item>,
+  larger: CountedProblem<Item>,
 ) {
   require steps.size <= 1 << 48, more.size <= 1 << 48, every step in steps { more.has(step) }
   require problem.steps == plain_steps(steps), problem.amounts == input_amounts(steps)
@@ -225,16 +249,16 @@ proof fn keeps_counted_steps<Item: Key + Copy + Owned>(
 // The same lines, with each step's position looked up in `larger`.
 spec fn renumbered<Item: Key + Copy + Owned>(
   lines: [Line<Item>],
-  problem: Problem<Item>,
-  larger: Problem<Item>,
+  problem: CountedProblem<Item>,
+  larger: CountedProblem<Item>,
 ) -> [Line<Item>] {
   lines.map(line => Line { ..line, step: new_position(line.step, problem, larger) })
 }
 
 spec fn new_position<Item: Key + Copy + Owned>(
   position: Size?,
-  problem: Problem<Item>,
-  larger: Problem<Item>,
+  problem: CountedProblem<Item>,
+  larger: CountedProblem<Item>,
 ) -> Size? {
   at = try position
   Size.of(
@@ -243,8 +267,8 @@ spec fn new_position<Item: Key + Copy + Owned>(
 }
 
 proof fn carries_over<Item: Key + Copy + Owned>(
-  problem: Problem<Item>,
-  larger: Problem<Item>,
+  problem: CountedProblem<Item>,
+  larger: CountedProblem<Item>,
   lines: [Line<Item>],
 ) {
   spec moved = renumbered(lines, problem, larger)
@@ -282,8 +306,8 @@ proof fn carries_over<Item: Key + Copy + Owned>(
 }
 
 proof fn stays_in_reach<Item: Key + Copy + Owned>(
-  problem: Problem<Item>,
-  larger: Problem<Item>,
+  problem: CountedProblem<Item>,
+  larger: CountedProblem<Item>,
   item: Item,
 ) {
   require is_part_of(problem, larger), problem.can_make(item)
@@ -303,8 +327,8 @@ proof fn stays_in_reach<Item: Key + Copy + Owned>(
 
 // The old plan's lines still fill the order, so their total is one that a new plan has to match.
 proof fn total_carries_over<Item: Key + Copy + Owned>(
-  problem: Problem<Item>,
-  larger: Problem<Item>,
+  problem: CountedProblem<Item>,
+  larger: CountedProblem<Item>,
   order: [Quantity<Item>],
   lines: [Line<Item>],
 ) {

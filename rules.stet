@@ -2,26 +2,26 @@
 
 pub module
 
-part order_rules
+part order_rules, plain_rules
 
 import ./cheapest {
   Amount, Blockage, BlockedStep, CountedStep, Line, Measure, Outcome, Plan, Quantity, Step,
   amount_limit, cost_limit,
 }
 
-// What `find` is given, apart from its target.
-pub data Problem<Item: Key + Copy + Owned> {
+// What a call is given, apart from its target or its order.
+pub data CountedProblem<Item: Key + Copy + Owned> {
   steps: [Step<Item>],
   have: [Item],
   measure: Measure,
 
   // For each step, the amount of each of its inputs. Plain steps have none, and need one of each.
-  amounts: [List<Amount>] = [],
+  amounts: [List<Amount>],
 }
 
-pub spec fn Problem.amounts_for(self, step: Int) -> [Amount] { @amounts.get(step) else [] }
+pub spec fn CountedProblem.amounts_for(self, step: Int) -> [Amount] { @amounts.get(step) else [] }
 
-// A Problem holds counted steps as these two lists.
+// A CountedProblem holds counted steps as these two lists.
 pub fn plain_steps<Item: Key + Copy + Owned>(steps: [CountedStep<Item>]) -> List<Step<Item>> {
   claim result.size == steps.size and every at, step in steps {
     result[at].output == step.output
@@ -48,11 +48,11 @@ pub fn input_amounts<Item: Key + Copy + Owned>(steps: [CountedStep<Item>]) -> Li
 
 // Each line is an item in hand, or a step whose inputs all come from earlier lines. An item may
 // have several lines, so any tree of steps can be written this way.
-pub spec fn Problem.is_derivation(self, lines: [Line<Item>]) -> Bool {
+pub spec fn CountedProblem.is_derivation(self, lines: [Line<Item>]) -> Bool {
   every at in 0..lines.size { @follows(lines, at) }
 }
 
-pub spec fn Problem.follows(self, lines: [Line<Item>], at: Int) -> Bool {
+pub spec fn CountedProblem.follows(self, lines: [Line<Item>], at: Int) -> Bool {
   line = lines.get(at) else return false
   position = line.step else return @have.has(line.item) and line.sources.is_empty()
   step = @steps.get(position) else return false
@@ -62,12 +62,12 @@ pub spec fn Problem.follows(self, lines: [Line<Item>], at: Int) -> Bool {
 }
 
 // Each line states its true cost.
-pub spec fn Problem.is_priced(self, lines: [Line<Item>]) -> Bool {
+pub spec fn CountedProblem.is_priced(self, lines: [Line<Item>]) -> Bool {
   every line in lines { line.cost == @true_cost(lines, line) }
 }
 
 // An item in hand is free, and any other costs what its step and its inputs do.
-pub spec fn Problem.true_cost(self, lines: [Line<Item>], line: Line<Item>) -> Int {
+pub spec fn CountedProblem.true_cost(self, lines: [Line<Item>], line: Line<Item>) -> Int {
   position = line.step else return 0
   (@steps.get(position)?.cost else 0)
     + cost_of_amounts(@measure, lines, line.sources, @amounts_for(position))
@@ -91,22 +91,11 @@ pub spec fn cost_of_amounts<Item: Owned>(
   }
 }
 
-// The same, for a plain step.
-pub spec fn cost_of_inputs<Item: Owned>(
-  measure: Measure,
-  lines: [Line<Item>],
-  sources: [Size],
-) -> Int {
-  claim result >= 0
-
-  cost_of_amounts(measure, lines, sources, [])
-}
-
 // Stands for lines of any length, even more than a program could hold.
 pub spec data Candidate<Item: Owned> { lines: [Line<Item>] }
 
 // Some derivation has the item, whatever it costs.
-pub spec fn Problem.can_make(self, item: Item) -> Bool {
+pub spec fn CountedProblem.can_make(self, item: Item) -> Bool {
   opaque
 
   any other: Candidate<Item> {
@@ -115,7 +104,7 @@ pub spec fn Problem.can_make(self, item: Item) -> Bool {
 }
 
 // No derivation has the item for less than `cost`.
-pub spec fn Problem.costs_at_least(self, item: Item, cost: Int) -> Bool {
+pub spec fn CountedProblem.costs_at_least(self, item: Item, cost: Int) -> Bool {
   opaque
 
   every other: Candidate<Item> {
@@ -129,7 +118,7 @@ pub spec fn Problem.costs_at_least(self, item: Item, cost: Int) -> Bool {
 
 // No step that's listed before `taken` can make the item as cheaply, in any derivation,
 // unless that step may lose a tie.
-pub spec fn Problem.wins_ties(self, item: Item, cost: Int, taken: Int) -> Bool {
+pub spec fn CountedProblem.wins_ties(self, item: Item, cost: Int, taken: Int) -> Bool {
   opaque
 
   every other: Candidate<Item> {
@@ -144,14 +133,14 @@ pub spec fn Problem.wins_ties(self, item: Item, cost: Int, taken: Int) -> Bool {
 }
 
 // The line's step is free, and has to wait for an input that costs as much as its output.
-pub spec fn Problem.may_lose_tie(self, lines: [Line<Item>], line: Line<Item>) -> Bool {
+pub spec fn CountedProblem.may_lose_tie(self, lines: [Line<Item>], line: Line<Item>) -> Bool {
   position = line.step else return false
   @steps.get(position)?.cost == 0 and any source in line.sources {
     lines.get(source) is some(input) and input.cost == line.cost and not @have.has(input.item)
   }
 }
 
-pub spec fn Problem.breaks_ties_in_order(self, lines: [Line<Item>]) -> Bool {
+pub spec fn CountedProblem.breaks_ties_in_order(self, lines: [Line<Item>]) -> Bool {
   every line in lines {
     if line.step is some(taken) { @wins_ties(line.item, line.cost, taken) }
   }
@@ -187,7 +176,7 @@ pub spec fn has_just_needed_lines<Item: Key + Copy + Owned>(
 }
 
 // No step is taken for an item that's in hand.
-pub spec fn Problem.makes_nothing_in_hand(self, lines: [Line<Item>]) -> Bool {
+pub spec fn CountedProblem.makes_nothing_in_hand(self, lines: [Line<Item>]) -> Bool {
   every line in lines { line.step is none or not @have.has(line.item) }
 }
 
@@ -198,7 +187,7 @@ pub spec fn is_cheapest_first<Item: Key + Copy + Owned>(lines: [Line<Item>]) -> 
 }
 
 // The step lacks something, and `missing` has just those of its inputs that can't be made.
-pub spec fn Problem.is_blocked(self, blocked: BlockedStep<Item>) -> Bool {
+pub spec fn CountedProblem.is_blocked(self, blocked: BlockedStep<Item>) -> Bool {
   step = @steps.get(blocked.step) else return false
   blocked.missing.size > 0 and every item: Item {
     blocked.missing.has(item) == (step.inputs.has(item) and not @can_make(item))
@@ -216,7 +205,11 @@ pub spec fn is_wanted_for<Item: Key + Copy + Owned>(
 }
 
 // Each blocked step makes a target or what an earlier one lacks, and no such step is left out.
-pub spec fn Problem.traces_back_for(self, targets: [Item], blocked: [BlockedStep<Item>]) -> Bool {
+pub spec fn CountedProblem.traces_back(
+  self,
+  targets: [Item],
+  blocked: [BlockedStep<Item>],
+) -> Bool {
   (every at in 0..blocked.size {
     @steps.get(blocked[at].step) is some(step) and is_wanted_for(step.output, targets, blocked, at)
   })
@@ -228,7 +221,7 @@ pub spec fn Problem.traces_back_for(self, targets: [Item], blocked: [BlockedStep
 }
 
 // The dead ends are the wanted items that no step makes.
-pub spec fn Problem.has_dead_ends_for(self, targets: [Item], blockage: Blockage<Item>) -> Bool {
+pub spec fn CountedProblem.has_dead_ends(self, targets: [Item], blockage: Blockage<Item>) -> Bool {
   every item: Item {
     blockage.dead_ends.has(item)
       == (is_wanted_for(item, targets, blockage.steps, blockage.steps.size)
@@ -244,7 +237,7 @@ pub spec fn lists_each_once<Item: Key + Copy + Owned>(blockage: Blockage<Item>) 
 }
 
 // A chain of at most `distance` blocked steps leads from a target to the item.
-pub spec fn Problem.is_within_for(
+pub spec fn CountedProblem.is_within(
   self,
   targets: [Item],
   blocked: [BlockedStep<Item>],
@@ -258,12 +251,12 @@ pub spec fn Problem.is_within_for(
   any listed in blocked {
     listed.missing.has(item)
       and @steps.get(listed.step) is some(step)
-      and @is_within_for(targets, blocked, distance - 1, step.output)
+      and @is_within(targets, blocked, distance - 1, step.output)
   }
 }
 
 // `item` is at least as near the targets as `other` is, counting from whichever is closest.
-pub spec fn Problem.is_as_near_for(
+pub spec fn CountedProblem.is_as_near(
   self,
   targets: [Item],
   blocked: [BlockedStep<Item>],
@@ -273,35 +266,34 @@ pub spec fn Problem.is_as_near_for(
   opaque
 
   every distance: Size {
-    if @is_within_for(targets, blocked, distance, other) {
-      @is_within_for(targets, blocked, distance, item)
+    if @is_within(targets, blocked, distance, other) {
+      @is_within(targets, blocked, distance, item)
     }
   }
 }
 
 // The steps, by their outputs, and the dead ends are each listed nearest the targets first.
-pub spec fn Problem.is_nearest_first_for(self, targets: [Item], blockage: Blockage<Item>) -> Bool {
+pub spec fn CountedProblem.is_nearest_first(
+  self,
+  targets: [Item],
+  blockage: Blockage<Item>,
+) -> Bool {
   (every at in 0..blockage.steps.size {
     every earlier in 0..at {
       @steps.get(blockage.steps[earlier].step) is some(first)
         and @steps.get(blockage.steps[at].step) is some(second)
-        and @is_as_near_for(targets, blockage.steps, first.output, second.output)
+        and @is_as_near(targets, blockage.steps, first.output, second.output)
     }
   })
     and every at in 0..blockage.dead_ends.size {
       every earlier in 0..at {
-        @is_as_near_for(
-          targets,
-          blockage.steps,
-          blockage.dead_ends[earlier],
-          blockage.dead_ends[at],
-        )
+        @is_as_near(targets, blockage.steps, blockage.dead_ends[earlier], blockage.dead_ends[at])
       }
     }
 }
 
 // The lines can be followed, repeat no item, and get each one in the cheapest way.
-pub spec fn Problem.are_best(self, lines: [Line<Item>]) -> Bool {
+pub spec fn CountedProblem.are_best(self, lines: [Line<Item>]) -> Bool {
   @is_derivation(lines)
     and @is_priced(lines)
     and has_no_repeats(lines)
@@ -312,16 +304,16 @@ pub spec fn Problem.are_best(self, lines: [Line<Item>]) -> Bool {
 }
 
 // The blockage has just what's in the targets' way, once each and nearest first.
-pub spec fn Problem.explains(self, targets: [Item], blockage: Blockage<Item>) -> Bool {
+pub spec fn CountedProblem.explains(self, targets: [Item], blockage: Blockage<Item>) -> Bool {
   (every blocked in blockage.steps { @is_blocked(blocked) })
-    and @traces_back_for(targets, blockage.steps)
-    and @has_dead_ends_for(targets, blockage)
+    and @traces_back(targets, blockage.steps)
+    and @has_dead_ends(targets, blockage)
     and lists_each_once(blockage)
-    and @is_nearest_first_for(targets, blockage)
+    and @is_nearest_first(targets, blockage)
 }
 
 // All that `find` claims of what it returns.
-pub spec fn Problem.is_answer(self, target: Item, outcome: Outcome<Item>) -> Bool {
+pub spec fn CountedProblem.is_answer(self, target: Item, outcome: Outcome<Item>) -> Bool {
   match outcome {
     :made(derivation) => @are_best(derivation.lines)
       and has_no_spare_lines(derivation.lines)
@@ -331,47 +323,4 @@ pub spec fn Problem.is_answer(self, target: Item, outcome: Outcome<Item>) -> Boo
       and derivation.cost < cost_limit
     :blocked(blockage) => @explains([target], blockage)
   }
-}
-
-// The rest are the blockage's terms again, for a single target.
-
-pub spec fn is_wanted<Item: Key + Copy + Owned>(
-  item: Item,
-  target: Item,
-  blocked: [BlockedStep<Item>],
-  count: Int,
-) -> Bool {
-  is_wanted_for(item, [target], blocked, count)
-}
-
-pub spec fn Problem.traces_back(self, target: Item, blocked: [BlockedStep<Item>]) -> Bool {
-  @traces_back_for([target], blocked)
-}
-
-pub spec fn Problem.has_dead_ends(self, target: Item, blockage: Blockage<Item>) -> Bool {
-  @has_dead_ends_for([target], blockage)
-}
-
-pub spec fn Problem.is_within(
-  self,
-  target: Item,
-  blocked: [BlockedStep<Item>],
-  distance: Int,
-  item: Item,
-) -> Bool {
-  @is_within_for([target], blocked, distance, item)
-}
-
-pub spec fn Problem.is_as_near(
-  self,
-  target: Item,
-  blocked: [BlockedStep<Item>],
-  item: Item,
-  other: Item,
-) -> Bool {
-  @is_as_near_for([target], blocked, item, other)
-}
-
-pub spec fn Problem.is_nearest_first(self, target: Item, blockage: Blockage<Item>) -> Bool {
-  @is_nearest_first_for([target], blockage)
 }

@@ -2,11 +2,11 @@
 part blockage_order
 
 import ../cheapest { Blockage, BlockedStep, Step }
-import ../rules { Problem, is_in_sequence, is_wanted_for, lists_each_once }
+import ../rules { CountedProblem, is_in_sequence, is_wanted_for, lists_each_once }
 
 // `settled` has every item that can be made, and no target is among them.
 pub fn explain<Item: Key + Copy + Owned>(
-  problem: Problem<Item>,
+  problem: CountedProblem<Item>,
   targets: [Item],
   settled: Map<Item, Size>,
 ) -> Blockage<Item> {
@@ -17,10 +17,10 @@ pub fn explain<Item: Key + Copy + Owned>(
   }
 
   claim every blocked in result.steps { problem.is_blocked(blocked) }
-  claim problem.traces_back_for(targets, result.steps)
-  claim problem.has_dead_ends_for(targets, result)
+  claim problem.traces_back(targets, result.steps)
+  claim problem.has_dead_ends(targets, result)
   claim lists_each_once(result)
-  claim problem.is_nearest_first_for(targets, result)
+  claim problem.is_nearest_first(targets, result)
 
   makers = steps_by_output(problem.steps)
   var wanted = Set.of(targets), blocked = List<BlockedStep<Item>>(), done = 0
@@ -152,7 +152,7 @@ spec fn lists_makers<Item: Key + Copy + Owned>(
 
 // All that has been found so far is really in the targets' way.
 spec fn is_trail<Item: Key + Copy + Owned>(
-  problem: Problem<Item>,
+  problem: CountedProblem<Item>,
   targets: [Item],
   wanted: Set<Item>,
   blocked: [BlockedStep<Item>],
@@ -169,7 +169,7 @@ spec fn is_trail<Item: Key + Copy + Owned>(
 }
 
 proof fn trail_grows<Item: Key + Copy + Owned>(
-  problem: Problem<Item>,
+  problem: CountedProblem<Item>,
   targets: [Item],
   before: Set<Item>,
   after: Set<Item>,
@@ -186,14 +186,14 @@ proof fn trail_grows<Item: Key + Copy + Owned>(
 }
 
 proof fn trail_is_complete<Item: Key + Copy + Owned>(
-  problem: Problem<Item>,
+  problem: CountedProblem<Item>,
   targets: [Item],
   wanted: Set<Item>,
   blocked: [BlockedStep<Item>],
 ) {
   require is_trail(problem, targets, wanted, blocked),
     lists_makers(problem.steps, wanted, wanted.size, blocked)
-  claim problem.traces_back_for(targets, blocked)
+  claim problem.traces_back(targets, blocked)
 
   prove every position, step in problem.steps {
     if wanted.has(step.output) { lists(blocked, position) }

@@ -78,7 +78,7 @@ spec fn is_wanted_in_order<Item: Key + Copy + Owned>(
 }
 
 proof fn stays_wanted_in_order<Item: Key + Copy + Owned>(
-  problem: Problem<Item>,
+  problem: CountedProblem<Item>,
   targets: [Item],
   before: Set<Item>,
   after: Set<Item>,
@@ -148,7 +148,7 @@ proof fn stays_ranked<Item: Key + Copy + Owned>(
 // If an item is within some distance, then so are all that were wanted before it. That's because a
 // step that lacks one of those is listed no later, and so by induction is no farther away.
 proof fn earlier_is_within<Item: Key + Copy + Owned>(
-  problem: Problem<Item>,
+  problem: CountedProblem<Item>,
   targets: [Item],
   wanted: Set<Item>,
   done: Int,
@@ -161,8 +161,8 @@ proof fn earlier_is_within<Item: Key + Copy + Owned>(
   require is_wanted_in_order(targets, wanted, blocked)
   require is_ranked(problem.steps, wanted, done, blocked, ranks)
   require 0 <= earlier <= at < wanted.size
-  require problem.is_within_for(targets, blocked, distance, wanted.items()[at].key)
-  claim problem.is_within_for(targets, blocked, distance, wanted.items()[earlier].key)
+  require problem.is_within(targets, blocked, distance, wanted.items()[at].key)
+  claim problem.is_within(targets, blocked, distance, wanted.items()[earlier].key)
   decreases distance
 
   first = wanted.items()[earlier].key
@@ -173,22 +173,17 @@ proof fn earlier_is_within<Item: Key + Copy + Owned>(
   } else if not targets.has(first) {
     prove every user in 0..blocked.size {
       if blocked[user].missing.has(second)
-          and problem.is_within_for(
+          and problem.is_within(
             targets,
             blocked,
             distance - 1,
             problem.steps[blocked[user].step].output,
           ) {
-        problem.is_within_for(targets, blocked, distance, first)
+        problem.is_within(targets, blocked, distance, first)
       }
     } by {
       prove every other in 0..user + 1 {
-        problem.is_within_for(
-          targets,
-          blocked,
-          distance - 1,
-          problem.steps[blocked[other].step].output,
-        )
+        problem.is_within(targets, blocked, distance - 1, problem.steps[blocked[other].step].output)
       } by {
         earlier_is_within(
           problem,
@@ -208,7 +203,7 @@ proof fn earlier_is_within<Item: Key + Copy + Owned>(
 
 // The wanted items run nearest the targets first, and so the blocked steps do too.
 proof fn is_breadth_first<Item: Key + Copy + Owned>(
-  problem: Problem<Item>,
+  problem: CountedProblem<Item>,
   targets: [Item],
   wanted: Set<Item>,
   done: Int,
@@ -219,7 +214,7 @@ proof fn is_breadth_first<Item: Key + Copy + Owned>(
   require is_ranked(problem.steps, wanted, done, blocked, ranks)
   claim every at in 0..wanted.size {
     every earlier in 0..at + 1 {
-      problem.is_as_near_for(targets, blocked, wanted.items()[earlier].key, wanted.items()[at].key)
+      problem.is_as_near(targets, blocked, wanted.items()[earlier].key, wanted.items()[at].key)
     }
   }
 
@@ -227,18 +222,18 @@ proof fn is_breadth_first<Item: Key + Copy + Owned>(
     every earlier in 0..at {
       problem.steps.get(blocked[earlier].step) is some(first)
         and problem.steps.get(blocked[at].step) is some(second)
-        and problem.is_as_near_for(targets, blocked, first.output, second.output)
+        and problem.is_as_near(targets, blocked, first.output, second.output)
     }
   }
 
   prove every at in 0..wanted.size {
     every earlier in 0..at + 1 {
-      problem.is_as_near_for(targets, blocked, wanted.items()[earlier].key, wanted.items()[at].key)
+      problem.is_as_near(targets, blocked, wanted.items()[earlier].key, wanted.items()[at].key)
     }
   } by {
     prove every distance: Size {
-      if problem.is_within_for(targets, blocked, distance, wanted.items()[at].key) {
-        problem.is_within_for(targets, blocked, distance, wanted.items()[earlier].key)
+      if problem.is_within(targets, blocked, distance, wanted.items()[at].key) {
+        problem.is_within(targets, blocked, distance, wanted.items()[earlier].key)
       }
     } by {
       earlier_is_within(problem, targets, wanted, done, blocked, ranks, distance, earlier, at)

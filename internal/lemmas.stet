@@ -1,10 +1,10 @@
 // Facts about derivations that several proofs use.
 import ../cheapest { Amount, Line, Measure, Step, cost_limit }
-import ../rules { Problem, cost_of_amounts }
+import ../rules { CountedProblem, cost_of_amounts }
 
 // Each line states its true cost, or cost_limit if that's less.
 pub spec fn is_priced_to_limit<Item: Key + Copy + Owned>(
-  problem: Problem<Item>,
+  problem: CountedProblem<Item>,
   lines: [Line<Item>],
 ) -> Bool {
   every line in lines { line.cost == min(problem.true_cost(lines, line), cost_limit) }
@@ -65,7 +65,7 @@ pub proof fn costs_at_least_each_input<Item: Key + Copy + Owned>(
 
 // A derivation can be extended by a line that follows from it.
 pub proof fn one_more_line<Item: Key + Copy + Owned>(
-  problem: Problem<Item>,
+  problem: CountedProblem<Item>,
   lines: [Line<Item>],
   line: Line<Item>,
 ) {

@@ -6,7 +6,7 @@
 part search_proof
 
 import ../cheapest { Amount, Cost, Line, Measure, Step, cost_limit }
-import ../rules { Candidate, Problem, cost_of_amounts, is_cheapest_first }
+import ../rules { Candidate, CountedProblem, cost_of_amounts, is_cheapest_first }
 import ./lemmas { is_priced_to_limit, supplies }
 
 // The items that are settled, cheapest first, and the position of each one's line. A cost of
@@ -40,7 +40,10 @@ fn is_better(a: Offer, b: Offer) -> Bool {
 }
 
 // Settles items until every target is settled, or nothing more can be made.
-pub fn run<Item: Key + Copy + Owned>(problem: Problem<Item>, targets: [Item]) -> Settled<Item> {
+pub fn run<Item: Key + Copy + Owned>(
+  problem: CountedProblem<Item>,
+  targets: [Item],
+) -> Settled<Item> {
   claim problem.is_derivation(result.lines)
   claim is_priced_to_limit(problem, result.lines)
   claim are_cheapest(problem, result.lines), problem.breaks_ties_in_order(result.lines)
@@ -146,7 +149,7 @@ fn Settled.add(edit self, take line: Line<Item>) {
   @lines.push(line)
 }
 
-fn Agenda.new(problem: Problem<Item>, settled: Settled<Item>) -> Agenda<Item> {
+fn Agenda.new(problem: CountedProblem<Item>, settled: Settled<Item>) -> Agenda<Item> {
   claim result.is_sound(problem, settled.lines), result.is_complete(problem, settled)
   claim result.is_best_first()
 
@@ -161,7 +164,7 @@ fn Agenda.new(problem: Problem<Item>, settled: Settled<Item>) -> Agenda<Item> {
 }
 
 // Moves on the steps that were waiting for an item that has just been settled.
-fn Agenda.wake(edit self, problem: Problem<Item>, settled: Settled<Item>, item: Item) {
+fn Agenda.wake(edit self, problem: CountedProblem<Item>, settled: Settled<Item>, item: Item) {
   proved require @is_sound(problem, settled.lines)
   proved require every step in 0..problem.steps.size { @tracks(problem, settled, step) }
   proved require every other: Item {
@@ -183,7 +186,7 @@ fn Agenda.wake(edit self, problem: Problem<Item>, settled: Settled<Item>, item: 
 }
 
 // Takes a step past its settled inputs. It then waits for the next one, or makes its offer.
-fn Agenda.advance(edit self, problem: Problem<Item>, settled: Settled<Item>, step: Size) {
+fn Agenda.advance(edit self, problem: CountedProblem<Item>, settled: Settled<Item>, step: Size) {
   proved require step < problem.steps.size, @is_sound(problem, settled.lines)
   claim @is_sound(problem, settled.lines), @tracks(problem, settled, step)
   claim if (old self).is_best_first() { @is_best_first() }
@@ -207,7 +210,10 @@ fn Agenda.advance(edit self, problem: Problem<Item>, settled: Settled<Item>, ste
 // Claims use `amounts_for` in place of this. If a `proved require` reached ordinary code, an
 // importer's release couldn't tell that it returns, and wouldn't use the claims that rule out
 // panics.
-pub fn step_amounts<Item: Key + Copy + Owned>(problem: Problem<Item>, step: Size) -> [Amount] {
+pub fn step_amounts<Item: Key + Copy + Owned>(
+  problem: CountedProblem<Item>,
+  step: Size,
+) -> [Amount] {
   claim result == problem.amounts_for(step)
 
   if step < problem.amounts.size { problem.amounts[step] } else { [] }

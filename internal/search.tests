@@ -4,7 +4,7 @@ fn step(take inputs: List<Text>, output: Str, cost: Cost) -> Step<Text> {
 
 fn settled(steps: [Step<Text>], targets: [Text], measure: Measure) -> Text {
   have: List<Text> = ["a"]
-  run(Problem { steps, have, measure }, targets).lines
+  run(CountedProblem { steps, have, measure, amounts: [] }, targets).lines
     .map(line => "{line.item}={line.cost}")
     .join(" ")
 }

@@ -1,7 +1,12 @@
 // The search's invariants, and why they make its answers complete and cheapest.
 part of search
 
-spec fn Agenda.is_fair(self, problem: Problem<Item>, lines: [Line<Item>], offer: Offer) -> Bool {
+spec fn Agenda.is_fair(
+  self,
+  problem: CountedProblem<Item>,
+  lines: [Line<Item>],
+  offer: Offer,
+) -> Bool {
   step = problem.steps.get(offer.step) else return false
   sources = @sources.get(offer.step) else return false
   inputs = cost_of_amounts(problem.measure, lines, sources, problem.amounts_for(offer.step))
@@ -9,7 +14,7 @@ spec fn Agenda.is_fair(self, problem: Problem<Item>, lines: [Line<Item>], offer:
 }
 
 // All that the agenda says is true.
-spec fn Agenda.is_sound(self, problem: Problem<Item>, lines: [Line<Item>]) -> Bool {
+spec fn Agenda.is_sound(self, problem: CountedProblem<Item>, lines: [Line<Item>]) -> Bool {
   @sources.size == problem.steps.size
     and (every step in 0..problem.steps.size {
       supplies(lines, @sources[step], problem.steps[step].inputs)
@@ -26,7 +31,7 @@ spec fn Agenda.is_best_first(self) -> Bool { is_heap(@offers.items(), is_better)
 
 proof fn stays_sound<Item: Key + Copy + Owned>(
   agenda: Agenda<Item>,
-  problem: Problem<Item>,
+  problem: CountedProblem<Item>,
   lines: [Line<Item>],
   line: Line<Item>,
 ) {
@@ -34,13 +39,18 @@ proof fn stays_sound<Item: Key + Copy + Owned>(
   claim agenda.is_sound(problem, lines + [line])
 }
 
-spec fn Agenda.is_ready(self, problem: Problem<Item>, step: Int) -> Bool {
+spec fn Agenda.is_ready(self, problem: CountedProblem<Item>, step: Int) -> Bool {
   @sources.get(step) is some(sources) and problem.steps.get(step)?.inputs.size == sources.size
 }
 
 // The step isn't forgotten: it's waiting for its next input, or it's on offer, or its output is
 // settled.
-spec fn Agenda.tracks(self, problem: Problem<Item>, settled: Settled<Item>, step: Int) -> Bool {
+spec fn Agenda.tracks(
+  self,
+  problem: CountedProblem<Item>,
+  settled: Settled<Item>,
+  step: Int,
+) -> Bool {
   if not (0 <= step < problem.steps.size and step < @sources.size) { return false }
   if problem.steps[step].inputs.get(@sources[step].size) is some(input) {
     @waiting.get(input) is some(waiters) and any waiter in waiters { waiter == step }
@@ -51,12 +61,15 @@ spec fn Agenda.tracks(self, problem: Problem<Item>, settled: Settled<Item>, step
 }
 
 // No step is forgotten, and none waits for an item that's already settled.
-spec fn Agenda.is_complete(self, problem: Problem<Item>, settled: Settled<Item>) -> Bool {
+spec fn Agenda.is_complete(self, problem: CountedProblem<Item>, settled: Settled<Item>) -> Bool {
   (every step in 0..problem.steps.size { @tracks(problem, settled, step) })
     and every item: Item { not (@waiting.has(item) and settled.positions.has(item)) }
 }
 
-proof fn all_can_be_made<Item: Key + Copy + Owned>(problem: Problem<Item>, settled: Settled<Item>) {
+proof fn all_can_be_made<Item: Key + Copy + Owned>(
+  problem: CountedProblem<Item>,
+  settled: Settled<Item>,
+) {
   require problem.is_derivation(settled.lines)
   claim every item: Item {
     if settled.positions.has(item) { problem.can_make(item) }
@@ -66,7 +79,7 @@ proof fn all_can_be_made<Item: Key + Copy + Owned>(problem: Problem<Item>, settl
 // Once the offers have run out, all that can be made is settled.
 proof fn nothing_is_left<Item: Key + Copy + Owned>(
   agenda: Agenda<Item>,
-  problem: Problem<Item>,
+  problem: CountedProblem<Item>,
   settled: Settled<Item>,
 ) {
   require agenda.is_complete(problem, settled), agenda.offers.items().size == 0
@@ -91,7 +104,7 @@ proof fn nothing_is_left<Item: Key + Copy + Owned>(
 
 proof fn line_is_settled<Item: Key + Copy + Owned>(
   agenda: Agenda<Item>,
-  problem: Problem<Item>,
+  problem: CountedProblem<Item>,
   settled: Settled<Item>,
   other: [Line<Item>],
   at: Int,
@@ -110,7 +123,7 @@ proof fn line_is_settled<Item: Key + Copy + Owned>(
 }
 
 pub spec fn are_cheapest<Item: Key + Copy + Owned>(
-  problem: Problem<Item>,
+  problem: CountedProblem<Item>,
   lines: [Line<Item>],
 ) -> Bool {
   every line in lines { problem.costs_at_least(line.item, line.cost) }
@@ -119,7 +132,7 @@ pub spec fn are_cheapest<Item: Key + Copy + Owned>(
 // An item that isn't settled can't be made for less than the best offer.
 proof fn nothing_is_cheaper<Item: Key + Copy + Owned>(
   agenda: Agenda<Item>,
-  problem: Problem<Item>,
+  problem: CountedProblem<Item>,
   settled: Settled<Item>,
   item: Item,
   best: Cost,
@@ -146,7 +159,7 @@ proof fn nothing_is_cheaper<Item: Key + Copy + Owned>(
 
 proof fn line_is_no_cheaper<Item: Key + Copy + Owned>(
   agenda: Agenda<Item>,
-  problem: Problem<Item>,
+  problem: CountedProblem<Item>,
   settled: Settled<Item>,
   best: Cost,
   other: [Line<Item>],
@@ -189,7 +202,7 @@ proof fn line_is_no_cheaper<Item: Key + Copy + Owned>(
 // input that costs at least as much.
 proof fn no_earlier_step_ties<Item: Key + Copy + Owned>(
   agenda: Agenda<Item>,
-  problem: Problem<Item>,
+  problem: CountedProblem<Item>,
   settled: Settled<Item>,
   item: Item,
   best: Offer,
@@ -232,7 +245,11 @@ proof fn no_earlier_step_ties<Item: Key + Copy + Owned>(
 }
 
 // No offer that could still be taken is cheaper than a settled line.
-spec fn Agenda.undercuts_nothing(self, problem: Problem<Item>, settled: Settled<Item>) -> Bool {
+spec fn Agenda.undercuts_nothing(
+  self,
+  problem: CountedProblem<Item>,
+  settled: Settled<Item>,
+) -> Bool {
   every offer in @offers.items() {
     if problem.steps.get(offer.step) is some(step) and not settled.positions.has(step.output) {
       every line in settled.lines { line.cost <= offer.cost }
@@ -245,7 +262,7 @@ spec fn Agenda.undercuts_nothing(self, problem: Problem<Item>, settled: Settled<
 proof fn offers_only_rise<Item: Key + Copy + Owned>(
   before: Agenda<Item>,
   after: Agenda<Item>,
-  problem: Problem<Item>,
+  problem: CountedProblem<Item>,
   earlier: Settled<Item>,
   settled: Settled<Item>,
   line: Line<Item>,

@@ -5,7 +5,7 @@ import ../cheapest {
   Amount, Cost, Line, Measure, Plan, PlanLine, Quantity, amount_limit, cost_limit,
 }
 import ../rules {
-  Candidate, Problem, amount_among, amount_ordered, amounts_of, cost_in, cost_of_amounts,
+  Candidate, CountedProblem, amount_among, amount_ordered, amounts_of, cost_in, cost_of_amounts,
   has_just_needed_lines, has_lines_for, has_no_repeats, is_cheapest_first, items_of, total_of,
 }
 import ./lemmas { is_priced_to_limit, supplies }
@@ -17,7 +17,7 @@ type Tally = Int where it >= 0
 
 // `roots` has the line for each of the order's entries.
 pub fn with_amounts<Item: Key + Copy + Owned>(
-  problem: Problem<Item>,
+  problem: CountedProblem<Item>,
   order: [Quantity<Item>],
   roots: [Size],
   lines: [Line<Item>],
@@ -52,7 +52,7 @@ pub fn with_amounts<Item: Key + Copy + Owned>(
 
 // Only later lines use an item, so one pass from the end has each count ready when it's needed.
 fn count_lines<Item: Key + Copy + Owned>(
-  problem: Problem<Item>,
+  problem: CountedProblem<Item>,
   order: [Quantity<Item>],
   roots: [Size],
   lines: [Line<Item>],

@@ -3,7 +3,7 @@ part of tally
 
 // Once an item's line is done, I hold just what's still wanted of it. Until then I hold none.
 proof fn stock_meets_demand<Item: Key + Copy + Owned>(
-  problem: Problem<Item>,
+  problem: CountedProblem<Item>,
   order: [Quantity<Item>],
   lines: [Line<Item>],
   count: Int,
@@ -24,7 +24,7 @@ proof fn stock_meets_demand<Item: Key + Copy + Owned>(
 }
 
 pub proof fn is_balanced<Item: Key + Copy + Owned>(
-  problem: Problem<Item>,
+  problem: CountedProblem<Item>,
   order: [Quantity<Item>],
   lines: [Line<Item>],
 ) {
@@ -105,7 +105,7 @@ proof fn takes_its_cost<Item: Key + Copy + Owned>(
 // The cost of what's wanted of the first `count` lines, by the order and by the lines from `from`
 // on.
 spec fn worth<Item: Key + Copy + Owned>(
-  problem: Problem<Item>,
+  problem: CountedProblem<Item>,
   order: [Quantity<Item>],
   lines: [Line<Item>],
   from: Int,
@@ -119,7 +119,7 @@ spec fn worth<Item: Key + Copy + Owned>(
 }
 
 proof fn worth_of_a_line<Item: Key + Copy + Owned>(
-  problem: Problem<Item>,
+  problem: CountedProblem<Item>,
   order: [Quantity<Item>],
   lines: [Line<Item>],
   at: Int,
@@ -147,7 +147,7 @@ proof fn worth_of_a_line<Item: Key + Copy + Owned>(
 }
 
 proof fn worth_of_the_order<Item: Key + Copy + Owned>(
-  problem: Problem<Item>,
+  problem: CountedProblem<Item>,
   order: [Quantity<Item>],
   roots: [Size],
   lines: [Line<Item>],
@@ -167,7 +167,7 @@ proof fn worth_of_the_order<Item: Key + Copy + Owned>(
 
 // At each point, what I hold is worth what I've spent.
 proof fn spending_is_worth<Item: Key + Copy + Owned>(
-  problem: Problem<Item>,
+  problem: CountedProblem<Item>,
   order: [Quantity<Item>],
   lines: [Line<Item>],
   count: Int,
@@ -187,7 +187,7 @@ proof fn spending_is_worth<Item: Key + Copy + Owned>(
 }
 
 pub proof fn spends_the_total<Item: Key + Copy + Owned>(
-  problem: Problem<Item>,
+  problem: CountedProblem<Item>,
   order: [Quantity<Item>],
   roots: [Size],
   lines: [Line<Item>],

@@ -38,7 +38,7 @@ proof fn stays_capped(count: Int, runs: Int, used: Int) {
 }
 
 proof fn demand_only_falls<Item: Key + Copy + Owned>(
-  problem: Problem<Item>,
+  problem: CountedProblem<Item>,
   order: [Quantity<Item>],
   lines: [Line<Item>],
   from: Int,
@@ -56,7 +56,7 @@ proof fn demand_only_falls<Item: Key + Copy + Owned>(
 
 // A line's item is ordered, or is used by a later line that's in demand itself.
 proof fn is_in_demand<Item: Key + Copy + Owned>(
-  problem: Problem<Item>,
+  problem: CountedProblem<Item>,
   order: [Quantity<Item>],
   lines: [Line<Item>],
   at: Int,
@@ -112,7 +112,7 @@ proof fn compare_totals<Item: Key + Copy + Owned>(
 }
 
 pub proof fn total_is_least<Item: Key + Copy + Owned>(
-  problem: Problem<Item>,
+  problem: CountedProblem<Item>,
   order: [Quantity<Item>],
   roots: [Size],
   lines: [Line<Item>],
@@ -147,7 +147,7 @@ pub proof fn total_is_least<Item: Key + Copy + Owned>(
 // The last line is ordered, so no line costs more than the total, and none was cut off at the
 // limit.
 pub proof fn is_within_total<Item: Key + Copy + Owned>(
-  problem: Problem<Item>,
+  problem: CountedProblem<Item>,
   order: [Quantity<Item>],
   roots: [Size],
   lines: [Line<Item>],

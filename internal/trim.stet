@@ -1,6 +1,6 @@
 // Cuts the lines that a search settled down to those that some items need.
 import ../cheapest { Line, Measure, Step }
-import ../rules { Problem, has_just_needed_lines, has_no_repeats, is_cheapest_first }
+import ../rules { CountedProblem, has_just_needed_lines, has_no_repeats, is_cheapest_first }
 import ./lemmas { is_priced_to_limit }
 
 // `roots` has the new position of each line that was asked for.
@@ -156,7 +156,7 @@ pub spec fn is_excerpt<Item: Key + Copy + Owned>(kept: [Line<Item>], lines: [Lin
 }
 
 pub proof fn is_still_derivation<Item: Key + Copy + Owned>(
-  problem: Problem<Item>,
+  problem: CountedProblem<Item>,
   lines: [Line<Item>],
   kept: [Line<Item>],
 ) {

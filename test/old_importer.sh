@@ -12,6 +12,16 @@ stet add "$package" local/cheapest
 
 cat >src/main.stet <<'END'
 import local/cheapest { Blockage, Derivation, Line, Outcome, Step, TooCostly }
+import local/cheapest/rules { Problem, cost_of_inputs }
+
+// A program's own proofs have to pass too, for its release to build.
+pub proof fn is_charged_by_name(problem: Problem<Text>, lines: [Line<Text>], line: Line<Text>) {
+  claim if line.step is some(position) and problem.steps.get(position) is some(step) {
+    problem.true_cost(lines, line) == step.cost + cost_of_inputs(problem.measure, lines, line.sources)
+  }
+
+  Problem { steps: _, have: _, measure: _ } = problem
+}
 
 fn show(outcome: Outcome<Text>) {
   match outcome {
@@ -33,7 +43,8 @@ fn main() {
   show(cheapest.find([], have, "bar", :max))
 }
 END
-stet run src/main.stet >"$scratch/printed"
+stet release
+out/main >"$scratch/printed"
 diff -u - "$scratch/printed" <<'END'
 2 bar 5
 ore at 0 of 5, by -1 from []

@@ -65,7 +65,7 @@ must terminate
 must be proved
 
 import local/cheapest { CountedStep, Quantity }
-import local/cheapest/rules { Problem, input_amounts, lines_of, plain_steps }
+import local/cheapest/rules { CountedProblem, input_amounts, lines_of, plain_steps }
 
 data Image { format: Text, width: Int }
 type Asset = upload | image(Image)
@@ -75,7 +75,7 @@ fn plan(
   have: [Asset],
   order: [Quantity<Asset>],
 ) -> cheapest.OrderOutcome<Asset> fails cheapest.TooCostly {
-  spec asked = Problem {
+  spec asked = CountedProblem {
     steps: plain_steps(steps),
     have,
     measure: :sum,
