@@ -1,5 +1,6 @@
-// A program that uses the package. It plans two jobs in a smithy, one of which can't be done.
-import cheapest { Blockage, Derivation, Measure, Step }
+// A program that uses the package. It plans two jobs in a smithy, one of which can't be done, and
+// then an order.
+import cheapest { Blockage, Derivation, Measure, Quantity, Step }
 
 data Recipe { action: Text, needs: List<Text>, yields: Text, minutes: cheapest.Cost }
 
@@ -33,14 +34,11 @@ fn print_blockage(blockage: Blockage<Text>) {
   for item in blockage.dead_ends { Console.print("  nothing makes {item}") }
 }
 
-fn plan(title: Str, target: Text, measure: Measure) {
-  // The answer refers to a step by its position, which is also its recipe's.
-  steps = recipes.map(recipe => Step {
-    inputs: recipe.needs,
-    output: recipe.yields,
-    cost: recipe.minutes,
-  })
+// An answer refers to a step by its position, which is also its recipe's.
+const steps: List<Step<Text>> =
+  recipes.map(recipe => Step { inputs: recipe.needs, output: recipe.yields, cost: recipe.minutes })
 
+fn plan(title: Str, target: Text, measure: Measure) {
   Console.print(title)
   match cheapest.find(steps, supplies, target, measure) {
     :made(derivation) => print_derivation(derivation)
@@ -48,8 +46,21 @@ fn plan(title: Str, target: Text, measure: Measure) {
   }
 }
 
+fn plan_order(title: Str, order: [Quantity<Text>]) {
+  Console.print(title)
+  match cheapest.plan(steps.map(step => step.counted()), supplies, order, :sum) {
+    :planned(made) => for line in made.lines {
+      action = if line.step is some(step) { recipes[step].action } else { "take" }
+      amount = if line.amount is :exactly(n) { "{n}" } else { "too many to count" }
+      Console.print("  {action} {line.item}: {amount}")
+    }
+    :blocked(blocked) => print_blockage(blocked.blockage)
+  }
+}
+
 fn main() {
   plan("An axe, working alone:", "axe", :sum)
   plan("An axe, with many hands:", "axe", :max)
   plan("A shield:", "shield", :sum)
+  plan_order("Three axes and two spare planks:", [Quantity("axe", 3), Quantity("plank", 2)])
 }

@@ -19,5 +19,10 @@ test "a lone smith trades for the axe head, a team forges it, and neither has a 
     "  can't bind shield without leather",
     "  can't tan leather without hide",
     "  nothing makes hide",
+    "Three axes and two spare planks:",
+    "  take log: 5",
+    "  saw plank: 5",
+    "  trade for axe head: 3",
+    "  fit axe: 3",
   ]
 }
