@@ -116,8 +116,6 @@ fn holds_with_amounts<Item: Key + Copy + Owned>(
     amounts: input_amounts(more),
   }
 
-  proof keeps_counted_steps(steps, more, asked, larger)
-
   first = cheapest.find_counted(steps, have, target, measure) catch _ {
     proof stays_in_reach(asked, larger, target)
     outcome = cheapest.find_counted(more, have, target, measure) catch _ { return true }
@@ -182,7 +180,6 @@ fn holds_for_orders<Item: Key + Copy + Owned>(
     amounts: input_amounts(more),
   }
 
-  proof keeps_counted_steps(steps, more, asked, larger)
   prove every entry in order {
     if asked.can_make(entry.item) { larger.can_make(entry.item) }
   } by {
@@ -227,25 +224,6 @@ spec fn is_part_of<Item: Key + Copy + Owned>(
     }
 }
 
-proof fn keeps_counted_steps<Item: Key + Copy + Owned>(
-  steps: [CountedStep<Item>],
-  more: [CountedStep<Item>],
-  problem: CountedProblem<Item>,
-  larger: CountedProblem<Item>,
-) {
-  require steps.size <= 1 << 48, more.size <= 1 << 48, every step in steps { more.has(step) }
-  require problem.steps == plain_steps(steps), problem.amounts == input_amounts(steps)
-  require larger.steps == plain_steps(more), larger.amounts == input_amounts(more)
-  require larger.have == problem.have, larger.measure == problem.measure
-  claim is_part_of(problem, larger)
-
-  prove every at in 0..steps.size {
-    every to in 0..more.size {
-      if steps[at] == more[to] { is_same_step(problem, at, larger, to) }
-    }
-  }
-}
-
 // The same lines, with each step's position looked up in `larger`.
 spec fn renumbered<Item: Key + Copy + Owned>(
   lines: [Line<Item>],
@@ -283,21 +261,12 @@ proof fn carries_over<Item: Key + Copy + Owned>(
       and larger.true_cost(moved, moved[at]) == problem.true_cost(lines, lines[at])
   } by {
     if lines[at].step is some(step) {
-      prove moved[at].step is some(to) and is_same_step(problem, step, larger, to)
       sources = lines[at].sources
       lemmas.cheaper_inputs(
         problem.measure,
         lines,
         sources,
         moved,
-        sources,
-        problem.amounts_for(step),
-      )
-      lemmas.cheaper_inputs(
-        problem.measure,
-        moved,
-        sources,
-        lines,
         sources,
         problem.amounts_for(step),
       )
@@ -320,6 +289,8 @@ proof fn stays_in_reach<Item: Key + Copy + Owned>(
     }
   } by {
     carries_over(problem, larger, other.lines)
+
+    // The renumbered lines are the derivation that `larger` has.
     moved = Candidate { lines: renumbered(other.lines, problem, larger) }
     prove larger.is_derivation(moved.lines) and moved.lines.any(line => line.item == item)
   }
@@ -356,7 +327,6 @@ proof fn has_same_total<Item: Key + Copy + Owned>(
   decreases order.size
 
   if order.last() is some(last) {
-    prove cost_in(moved, last.item) == cost_in(lines, last.item)
     has_same_total(measure, order[..order.size - 1], lines, moved)
   }
 }

@@ -1,9 +1,7 @@
 // Works out how many of each line's item an order needs.
 part tally_balance, tally_proof
 
-import ../cheapest {
-  Amount, Cost, Line, Measure, Plan, PlanLine, Quantity, amount_limit, cost_limit,
-}
+import ../cheapest { Amount, Cost, Line, Measure, PlanLine, Quantity, amount_limit, cost_limit }
 import ../rules {
   Candidate, CountedProblem, amount_among, amount_ordered, amounts_of, cost_in, cost_of_amounts,
   has_just_needed_lines, has_lines_for, has_no_repeats, is_cheapest_first, items_of, total_of,
@@ -65,11 +63,6 @@ fn count_lines<Item: Key + Copy + Owned>(
 
   var counts = List<Tally>.filled(lines.size, 0)
   add_uses(edit counts, roots, order.map(entry => entry.amount), 1)
-  prove every k in 0..lines.size {
-    counts[k] == min(problem.demand(order, lines, lines.size, lines[k].item), amount_limit)
-  } by {
-    is_same_by_item(lines, roots, items_of(order), amounts_of(order), k)
-  }
 
   for at in reverse 0..lines.size {
     invariant counts.size == lines.size and every k in 0..lines.size {
@@ -78,7 +71,6 @@ fn count_lines<Item: Key + Copy + Owned>(
 
     step = lines[at].step else continue
     runs = counts[at]
-    spec before = counts
     add_uses(edit counts, lines[at].sources, step_amounts(problem, step), runs)
     prove every k in 0..lines.size {
       counts[k] == min(problem.demand(order, lines, max(at, k + 1), lines[k].item), amount_limit)
@@ -90,15 +82,9 @@ fn count_lines<Item: Key + Copy + Owned>(
         problem.amounts_for(step),
         k,
       )
-      if k < at {
-        stays_capped(
-          problem.demand(order, lines, at + 1, lines[k].item),
-          problem.true_amount(order, lines, at),
-          problem.amount_used(lines[at], lines[k].item),
-        )
-      } else {
-        prove amount_from(lines[at].sources, problem.amounts_for(step), k) == 0
-      }
+
+      // A line uses nothing from itself or from later lines, so their counts are final.
+      prove k < at or amount_from(lines[at].sources, problem.amounts_for(step), k) == 0
     }
   }
 
@@ -112,10 +98,6 @@ fn add_uses(edit counts: List<Tally>, sources: [Size], amounts: [Amount], runs: 
   }
 
   for i, source in sources {
-    invariant counts.size == old counts.size and every k in 0..counts.size {
-      counts[k] == min((old counts)[k] + runs * amount_from(sources[..i], amounts, k), amount_limit)
-    }
-
     counts[source] = counts[source].saturating_add(runs.saturating_mul(amounts.get(i) else 1))
   }
 }

@@ -19,7 +19,6 @@ proof fn stock_meets_demand<Item: Key + Copy + Owned>(
 
   decreases count
 
-  if count < lines.size { prove problem.follows(lines, count) }
   if count > 0 { stock_meets_demand(problem, order, lines, count - 1, item) }
 }
 
@@ -137,9 +136,6 @@ proof fn worth_of_a_line<Item: Key + Copy + Owned>(
 
   if count > 0 {
     worth_of_a_line(problem, order, lines, at, count - 1)
-    if lines[at].step is some(step) {
-      is_same_by_item(lines, lines[at].sources, problem.steps[step].inputs, amounts, count - 1)
-    }
 
     prove problem.amount_used(lines[at], lines[count - 1].item)
       == amount_from(lines[at].sources, amounts, count - 1)
@@ -159,10 +155,7 @@ proof fn worth_of_the_order<Item: Key + Copy + Owned>(
     == cost_taken(lines, roots, amounts_of(order), count)
   decreases count
 
-  if count > 0 {
-    worth_of_the_order(problem, order, roots, lines, count - 1)
-    is_same_by_item(lines, roots, items_of(order), amounts_of(order), count - 1)
-  }
+  if count > 0 { worth_of_the_order(problem, order, roots, lines, count - 1) }
 }
 
 // At each point, what I hold is worth what I've spent.
@@ -182,7 +175,6 @@ proof fn spending_is_worth<Item: Key + Copy + Owned>(
     spending_is_worth(problem, order, lines, at)
     worth_of_a_line(problem, order, lines, at, at)
     takes_its_cost(lines, lines[at].sources, problem.amounts_for(lines[at].step else 0), at)
-    prove lines[at].cost == problem.true_cost(lines, lines[at])
   }
 }
 

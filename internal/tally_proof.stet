@@ -30,13 +30,6 @@ proof fn is_same_by_item<Item: Key + Copy + Owned>(
   }
 }
 
-// Stopping at the limit early gives the same count as stopping there at the end.
-proof fn stays_capped(count: Int, runs: Int, used: Int) {
-  require count >= 0, runs >= 0, used >= 0
-  claim min(min(count, amount_limit) + min(runs, amount_limit) * used, amount_limit)
-    == min(count + runs * used, amount_limit)
-}
-
 proof fn demand_only_falls<Item: Key + Copy + Owned>(
   problem: CountedProblem<Item>,
   order: [Quantity<Item>],
@@ -74,8 +67,6 @@ proof fn is_in_demand<Item: Key + Copy + Owned>(
     }
   } by {
     is_in_demand(problem, order, lines, later)
-    prove problem.amount_used(lines[later], item) >= 1
-    prove problem.demand(order, lines, later, item) >= 1
     demand_only_falls(problem, order, lines, at + 1, later, item)
   }
 }
@@ -126,7 +117,6 @@ pub proof fn total_is_least<Item: Key + Copy + Owned>(
   claim total == total_of(problem.measure, lines, order)
   claim problem.totals_at_least(order, cost)
 
-  prove every i, entry in order { lines[roots[i]].cost == cost_in(lines, entry.item) }
   compare_totals(problem.measure, order, amounts_of(order), roots, lines, lines)
   prove every other: Candidate<Item> {
     if problem.is_derivation(other.lines)
@@ -135,11 +125,6 @@ pub proof fn total_is_least<Item: Key + Copy + Owned>(
       total_of(problem.measure, other.lines, order) >= cost
     }
   } by {
-    prove every i, entry in order { lines[roots[i]].cost <= cost_in(other.lines, entry.item) } by {
-      prove items_of(order)[i] == entry.item
-      prove problem.costs_at_least(entry.item, lines[roots[i]].cost)
-    }
-
     compare_totals(problem.measure, order, amounts_of(order), roots, lines, other.lines)
   }
 }
@@ -161,8 +146,4 @@ pub proof fn is_within_total<Item: Key + Copy + Owned>(
   claim problem.is_priced(lines)
 
   lemmas.costs_at_least_each_input(problem.measure, lines, roots, amounts_of(order))
-  if lines.last() is some(last) {
-    prove items_of(order).has(last.item)
-    prove last.cost < cost_limit
-  }
 }

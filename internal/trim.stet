@@ -39,6 +39,7 @@ pub fn needed_lines<Item: Key + Copy + Owned>(lines: [Line<Item>], roots: [Size]
       every earlier in 0..to { origins[earlier] < origins[to] }
     }
 
+    // A kept line is its original, with the sources renumbered.
     invariant every to, from in origins { is_moved(kept[to], lines[from], moved_to) }
 
     moved_to.push(kept.size)

@@ -17,7 +17,8 @@ import local/cheapest/rules { Problem, cost_of_inputs }
 // A program's own proofs have to pass too, for its release to build.
 pub proof fn is_charged_by_name(problem: Problem<Text>, lines: [Line<Text>], line: Line<Text>) {
   claim if line.step is some(position) and problem.steps.get(position) is some(step) {
-    problem.true_cost(lines, line) == step.cost + cost_of_inputs(problem.measure, lines, line.sources)
+    problem.true_cost(lines, line)
+      == step.cost + cost_of_inputs(problem.measure, lines, line.sources)
   }
 
   Problem { steps: _, have: _, measure: _ } = problem
