@@ -101,7 +101,7 @@ The order prints `take 360 ore`, `buy 204 coal`, `make 180 bar`, `make 40 blade`
 Time and memory don't grow with the amounts. There's one search for the whole order, which stops at its dearest item.
 
 ## What's proved
-These hold under both measures, for any steps, with or without amounts. All but the last are stated on `find` and `find_counted` in cheapest.stet, in terms that rules.stet defines.
+These hold under both measures, for any steps, with or without amounts. All but the last are stated on `find` and `find_counted` in cheapest.stet, in terms that rules.stet and plain_rules.stet define.
 - A derivation ends with the target, has no line that it doesn't need, and puts each step after all of its inputs.
 - No item is derived from itself, and no step is taken for an item that's in hand.
 - Lines run from cheapest to dearest.
