@@ -6,6 +6,7 @@ import ./internal/blockage
 import ./internal/search
 import ./internal/tally
 import ./internal/trim
+import ./internal/ways
 import ./rules {
   CountedProblem, Problem, has_just_needed_lines, has_no_repeats, has_no_spare_lines, input_amounts,
   is_cheapest_first, items_of, lines_of, lists_each_once, plain_steps, total_of,
@@ -104,6 +105,13 @@ pub data Plan<Item: Owned> { cost: Cost, lines: List<PlanLine<Item>> }
 pub data BlockedOrder<Item: Owned> { items: List<Item>, blockage: Blockage<Item> }
 
 pub type OrderOutcome<Item: Owned> = planned(Plan<Item>) | blocked(BlockedOrder<Item>)
+
+// A step is :too_costly if its cheapest derivation costs cost_limit or more. It's :unusable if it
+// needs the target itself, or an input that can't be made without the target.
+pub type WayOutcome<Item: Owned> = made(Derivation<Item>) | too_costly | unusable
+
+// One entry of a comparison. `step` is a position in the caller's list.
+pub data Way<Item: Owned> { step: Size, outcome: WayOutcome<Item> }
 
 // The target, or all of the order, can be made, but its cheapest cost is cost_limit or more.
 pub data TooCostly {}
@@ -292,4 +300,19 @@ pub fn plan<Item: Key + Copy + Owned>(
   made = Plan { cost, lines: tally.with_amounts(problem, order, needed.roots, needed.lines) }
   prove lines_of(made) == needed.lines
   :planned(made)
+}
+
+// Returns an entry for each step that makes the target, with the cheapest derivation that ends with
+// that step and doesn't use the target on the way. Those with a derivation come first, cheapest
+// first, and the entries are otherwise in the list's order. It makes no difference whether the
+// target is in hand.
+pub fn compare<Item: Key + Copy + Owned>(
+  steps: [CountedStep<Item>],
+  have: [Item],
+  target: Item,
+  measure: Measure,
+) -> List<Way<Item>> uses nothing {
+  var entries = ways.in_list_order(steps, have, target, measure)
+  entries.sort_by_int(way => if way.outcome is :made(made) { made.cost } else { cost_limit })
+  entries
 }

@@ -1,4 +1,4 @@
-// The steps that the tests of amounts and of orders share.
+// The steps that the tests of amounts, orders and comparisons share.
 import cheapest { Amount, Cost, CountedStep, Quantity }
 
 pub fn quantities(pairs: [(Amount, Str)]) -> List<Quantity<Text>> {
