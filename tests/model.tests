@@ -2,7 +2,7 @@
 // far past the limit.
 import cheapest {
   Amount, Blockage, Cost, CountedStep, Derivation, Line, Measure, OrderOutcome, Outcome, Plan,
-  Quantity, Step, TooCostly, cost_limit,
+  Quantity, Step, TooCostly, Way, cost_limit,
 }
 import random
 
@@ -29,8 +29,8 @@ fn Problem.charge(self, step: CountedStep<Item>, input_costs: [i128]) -> i128 {
 
 // Tries every tree of steps in which no item is made from itself, or from one of `above`.
 fn Problem.least_cost(self, item: Item, above: List<Item> = []) -> i128? {
-  if @have.has(item) { return 0 }
   if above.has(item) { return none }
+  if @have.has(item) { return 0 }
   var costs = List<i128>()
   for step in @steps {
     if step.output != item { continue }
@@ -43,14 +43,14 @@ fn Problem.least_cost(self, item: Item, above: List<Item> = []) -> i128? {
 
 // No step that's listed before the one that was taken makes the line's item as cheaply. A free step
 // is let off if it waits for an input that costs as much as the item.
-fn Problem.check_ties(self, line: Line<Item>, taken: Size) {
+fn Problem.check_ties(self, line: Line<Item>, taken: Size, above: List<Item>) {
   for rival in @steps[..taken] {
     if rival.output != line.item { continue }
-    input_costs = items(rival.inputs).filter_map(input => @least_cost(input))
+    input_costs = items(rival.inputs).filter_map(input => @least_cost(input, above))
     if input_costs.size < rival.inputs.size or @charge(rival, input_costs) > line.cost { continue }
     expect rival.cost == 0
     expect items(rival.inputs)
-      .any(input => not @have.has(input) and @least_cost(input) == i128(line.cost))
+      .any(input => not @have.has(input) and @least_cost(input, above) == i128(line.cost))
   }
 }
 
@@ -60,19 +60,22 @@ fn Problem.check_derivation(self, target: Item, derivation: Derivation<Item>) {
   @check_lines([target], lines)
 }
 
-fn Problem.check_lines(self, targets: [Item], lines: [Line<Item>]) {
+// An item in `compared` is made by a given step, even if it's in hand or another step is better.
+fn Problem.check_lines(self, targets: [Item], lines: [Line<Item>], compared: List<Item> = []) {
   expect targets.all(target => lines.any(line => line.item == target))
   expect Set.of(lines.map(line => line.item)).size == lines.size
   expect lines.map(line => line.cost).is_sorted()
   for at, line in lines {
     expect targets.has(line.item) or lines.any(other => other.sources.has(at))
     if line.step is some(step) {
-      expect not @have.has(line.item)
       sources = line.sources.map(source => lines[..at][source])
       expect @steps[step].output == line.item
       expect items(@steps[step].inputs) == sources.map(source => source.item)
       expect line.cost == @charge(@steps[step], sources.map(source => i128(source.cost)))
-      @check_ties(line, step)
+      if compared.has(line.item) { continue }
+      expect not @have.has(line.item)
+      expect @least_cost(line.item, compared) == i128(line.cost)
+      @check_ties(line, step, compared)
     } else {
       expect @have.has(line.item) and line.cost == 0 and line.sources.is_empty()
     }
@@ -406,5 +409,98 @@ test "adding a step anywhere in the list never raises an order's total" {
     after.steps.insert(rng.below(before.steps.size + 1), random_step(edit rng, true))
     order = random_order(edit rng)
     expect after.rank_order(order) <= before.rank_order(order)
+  }
+}
+
+fn Problem.compare(self, target: Item) -> List<Way<Item>> {
+  cheapest.compare(@steps, @have, target, @measure)
+}
+
+fn Problem.check_way(self, target: Item, way: Way<Item>) {
+  step = @steps[way.step]
+  input_costs = items(step.inputs).filter_map(input => @least_cost(input, [target]))
+  if input_costs.size < step.inputs.size {
+    expect way.outcome is :unusable
+    return
+  }
+
+  least = @charge(step, input_costs)
+  if least >= cost_limit {
+    expect way.outcome is :too_costly
+    return
+  }
+
+  :made(derivation) = way.outcome else panic("it should have a derivation")
+  expect derivation.cost == least
+  expect derivation.lines.last() is some(last) and last.step == way.step and last.cost == least
+  @check_lines([target], derivation.lines, compared: [target])
+}
+
+fn Problem.check_comparison(self, target: Item) {
+  ways = @compare(target)
+  for at, step in @steps {
+    expect ways.count(way => way.step == at) == Int(step.output == target)
+  }
+
+  for way in ways { @check_way(target, way) }
+  expect ways
+    .map(way => if way.outcome is :made(made) {
+      (0, made.cost, way.step)
+    } else {
+      (1, 0, way.step)
+    })
+    .is_sorted()
+
+  // The winner is among the entries, and the first one costs the same.
+  if not @have.has(target) and @find(target) is some(:made(best)) {
+    expect ways[0].outcome is :made(first) and first.cost == best.cost
+    expect ways.any(way => way.outcome == :made(best))
+  }
+}
+
+test "every comparison agrees with the model, on random recipe books" {
+  measure = each(Measure.all)
+  has_free_steps = each(false, true)
+  var rng = random.new(7)
+  for _ in 0..1_000 {
+    var problem = random_problem(edit rng, measure, true)
+    if has_free_steps {
+      for edit step in problem.steps { step.cost = rng.below(2) }
+    }
+
+    for target in 0..6 { problem.check_comparison(target) }
+  }
+}
+
+test "every comparison agrees with the model" (
+  recipes: CountedRecipes,
+  have: Inputs,
+  measure: Measure,
+) {
+  steps = recipes.map(((inputs, output, cost)) => CountedStep<Item> { inputs, output, cost })
+  for target in 0..6 { Problem { steps, have, measure }.check_comparison(target) }
+}
+
+fn Problem.rank_step(self, step: Size) -> i128 {
+  ways = @compare(@steps[step].output)
+  way = ways.first_where(other => other.step == step) else panic("it has no entry")
+  match way.outcome {
+    :made(derivation) => derivation.cost
+    :too_costly => cost_limit
+    :unusable => i128(cost_limit) + 1
+  }
+}
+
+test "adding a step anywhere in the list never raises another step's cost" {
+  measure = each(Measure.all)
+  var rng = random.new(8)
+  for _ in 0..1_000 {
+    before = random_problem(edit rng, measure, true)
+    var after = copy before
+    added = rng.below(before.steps.size + 1)
+    after.steps.insert(added, random_step(edit rng, true))
+    for step in 0..before.steps.size {
+      expect after.rank_step(if step < added { step } else { step + 1 }) <= before.rank_step(step)
+    }
   }
 }
