@@ -156,6 +156,45 @@ fn check_repeats() {
   )
 }
 
+// The target is -1. `expected` has the number of entries, and the first three of them.
+fn check_comparison(shape: Str, steps: [CountedStep<Int>], have: [Int], expected: Str) {
+  start = Clock.monotonic()
+  ways = cheapest.compare(steps, have, -1, :sum)
+  first = ways.first_items(3).map(way => match way.outcome {
+    :made(made) => "{way.step} at {made.cost} in {made.lines.size} lines"
+    :too_costly => "{way.step} too costly"
+    :unusable => "{way.step} unusable"
+  })
+
+  report(shape, "{ways.size} ways: {first.join(", ")}", expected, Clock.monotonic() - start)
+}
+
+// A prize is made from the end of a chain, from near its start, or from its first link.
+fn check_compared_chain() {
+  var steps =
+    List.filled_by(size, n => CountedStep<Int> { inputs: [Quantity(n, 1)], output: n + 1, cost: 1 })
+  for item in [size, 1_000, 1] {
+    steps.push(CountedStep { inputs: [Quantity(item, 1)], output: -1, cost: 1 })
+  }
+
+  expected = "3 ways: 1000002 at 2 in 3 lines, 1000001 at 1001 in 1002 lines, "
+    + "1000000 at 1000001 in 1000002 lines"
+  check_comparison("three ways along a chain", steps, [0], expected)
+}
+
+// Every step but one makes the target from the same input, and the cheapest is listed last.
+fn check_compared_rivals() {
+  var steps = List.filled_by(size, n => CountedStep<Int> {
+    inputs: [Quantity(0, 2)],
+    output: -1,
+    cost: size - n,
+  })
+
+  steps.push(CountedStep { inputs: [], output: 0, cost: 1 })
+  expected = "1000000 ways: 999999 at 3 in 2 lines, 999998 at 4 in 2 lines, 999997 at 5 in 2 lines"
+  check_comparison("a million ways", steps, [], expected)
+}
+
 fn main() {
   check_chain()
   check_wide_step()
@@ -164,4 +203,6 @@ fn main() {
   check_ordered_chain()
   check_huge_amounts()
   check_repeats()
+  check_compared_chain()
+  check_compared_rivals()
 }
