@@ -9,7 +9,7 @@ import ./internal/trim
 import ./internal/ways
 import ./rules {
   CountedProblem, Problem, has_just_needed_lines, has_no_repeats, has_no_spare_lines, input_amounts,
-  is_cheapest_first, items_of, lines_of, lists_each_once, plain_steps, total_of,
+  is_cheapest_first, is_ranked, items_of, lines_of, lists_each_once, plain_steps, total_of,
 }
 
 // A cost can't be negative, since a loop of steps could then make an item cheaper without end.
@@ -312,6 +312,20 @@ pub fn compare<Item: Key + Copy + Owned>(
   target: Item,
   measure: Measure,
 ) -> List<Way<Item>> uses nothing {
+  spec asked = CountedProblem {
+    steps: plain_steps(steps),
+    have,
+    measure,
+    amounts: input_amounts(steps),
+  }
+
+  // Each step has one entry, which is right, and they're in order. The terms are in way_rules.stet.
+  claim asked.lists_each_way(target, result)
+  claim every way in result { asked.is_outcome_of(way.step, way.outcome) }
+  claim is_ranked(result)
+  claim never panics
+  claim terminates
+
   var entries = ways.in_list_order(steps, have, target, measure)
   entries.sort_by_int(way => if way.outcome is :made(made) { made.cost } else { cost_limit })
   entries

@@ -1,10 +1,9 @@
-// A law about two calls of each function. This file is only here for its proofs, and users can't
-// import it.
-import ./cheapest { CountedStep, Line, Measure, Quantity, Step }
+// Laws about two calls. This file is only here for its proofs, and users can't import it.
+import ./cheapest { CountedStep, Derivation, Line, Measure, Quantity, Step, Way, cost_limit }
 import ./internal/lemmas
 import ./rules {
-  Candidate, CountedProblem, cost_in, has_lines_for, input_amounts, items_of, lines_of, plain_steps,
-  total_of,
+  Candidate, CountedProblem, cost_in, has_lines_for, has_no_repeats, input_amounts, is_ranked,
+  items_of, lines_of, plain_steps, total_of,
 }
 
 // A generic function is only proved for the types that it's called with.
@@ -197,6 +196,86 @@ fn holds_for_orders<Item: Key + Copy + Owned>(
 
   :planned(after) = second else return false
   after.cost <= before.cost
+}
+
+pub fn first_way_wins_for_text(
+  steps: [CountedStep<Text>],
+  have: [Text],
+  target: Text,
+  measure: Measure,
+) -> Bool {
+  claim result
+
+  first_way_wins(steps, have, target, measure)
+}
+
+pub fn first_way_wins_for_int(
+  steps: [CountedStep<Int>],
+  have: [Int],
+  target: Int,
+  measure: Measure,
+) -> Bool {
+  claim result
+
+  first_way_wins(steps, have, target, measure)
+}
+
+// If the target isn't in hand and has a cost, a comparison's first entry has that cost.
+fn first_way_wins<Item: Key + Copy + Owned>(
+  steps: [CountedStep<Item>],
+  have: [Item],
+  target: Item,
+  measure: Measure,
+) -> Bool {
+  claim result
+
+  spec asked = CountedProblem {
+    steps: plain_steps(steps),
+    have,
+    measure,
+    amounts: input_amounts(steps),
+  }
+
+  if have.has(target) { return true }
+  outcome = cheapest.find_counted(steps, have, target, measure) catch _ { return true }
+  :made(best) = outcome else return true
+  ways = cheapest.compare(steps, have, target, measure)
+  proof is_first_at_best(asked, target, best, ways)
+  ways.first() is some(first) and first.outcome is :made(made) and made.cost == best.cost
+}
+
+proof fn is_first_at_best<Item: Key + Copy + Owned>(
+  asked: CountedProblem<Item>,
+  target: Item,
+  best: Derivation<Item>,
+  ways: [Way<Item>],
+) {
+  require not asked.have.has(target),
+    asked.costs_at_least(target, best.cost),
+    best.cost < cost_limit
+  require asked.is_derivation(best.lines), asked.is_priced(best.lines), has_no_repeats(best.lines)
+  require best.lines.last() is some(last) and last.item == target and last.cost == best.cost
+  require asked.lists_each_way(target, ways), is_ranked(ways)
+  require every way in ways { asked.is_outcome_of(way.step, way.outcome) }
+  claim ways.size > 0 and ways[0].outcome is :made(made) and made.cost == best.cost
+
+  // The best derivation ends with some step, so that step's entry has to match it.
+  step = best.lines.last()?.step else 0
+  winner = Candidate { lines: best.lines }
+  prove asked.follows(best.lines, best.lines.size - 1)
+  prove asked.ends_with(winner.lines, step)
+  prove every way in ways {
+    if way.step == step { way.outcome is :made(made) and made.cost <= best.cost }
+  }
+
+  // The first entry is no dearer than that one, and is itself a derivation of the target.
+  prove ways.size > 0 and ways[0].outcome is :made(made) and made.cost <= best.cost
+  if ways[0].outcome is :made(first) {
+    rival = Candidate { lines: first.lines }
+    prove asked.is_derivation(rival.lines) and asked.is_priced(rival.lines)
+    prove asked.follows(rival.lines, rival.lines.size - 1)
+    prove rival.lines[rival.lines.size - 1].item == target
+  }
 }
 
 spec fn is_same_step<Item: Key + Copy + Owned>(

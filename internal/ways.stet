@@ -2,8 +2,14 @@
 //
 // No item is derived from itself, so those steps' inputs have to be made without the target. One
 // search finds them all, in a problem where the target is neither in hand nor can be made.
+part ways_proof
+
 import ../cheapest { CountedStep, Derivation, Line, Measure, Step, Way, WayOutcome, cost_limit }
-import ../rules { CountedProblem, input_amounts, plain_steps }
+import ../rules {
+  Candidate, CountedProblem, amounts_of, has_just_needed_lines, has_no_repeats, input_amounts,
+  is_cheapest_first, items_of, plain_steps,
+}
+import ./lemmas { is_priced_to_limit }
 import ./search { Settled }
 import ./trim
 
@@ -14,6 +20,17 @@ pub fn in_list_order<Item: Key + Copy + Owned>(
   target: Item,
   measure: Measure,
 ) -> List<Way<Item>> {
+  spec asked = CountedProblem {
+    steps: plain_steps(steps),
+    have,
+    measure,
+    amounts: input_amounts(steps),
+  }
+
+  claim asked.lists_each_way(target, result)
+  claim every way in result { asked.is_outcome_of(way.step, way.outcome) }
+  claim result.strictly_sorted((a, b) => a.step < b.step)
+
   makers = steps_that_make(steps, target)
   others = disable_makers(plain_steps(steps), target)
   supplies = have.filter(item => item != target)
@@ -23,8 +40,12 @@ pub fn in_list_order<Item: Key + Copy + Owned>(
   found = search.run(without, inputs)
 
   var ways = List<Way<Item>>()
-  for step in makers {
-    ways.push(Way { step, outcome: finish_with(steps[step], step, found, measure) })
+  for at, step in makers {
+    invariant ways.size == at and every i, way in ways { way.step == makers[i] }
+    invariant every way in ways { asked.is_outcome_of(way.step, way.outcome) }
+
+    outcome = finish_with(steps[step], step, without, found, proof_only(asked))
+    ways.push(Way { step, outcome })
   }
 
   ways
@@ -34,6 +55,13 @@ fn steps_that_make<Item: Key + Copy + Owned>(
   steps: [CountedStep<Item>],
   target: Item,
 ) -> List<Size> {
+  claim every position in result { position < steps.size and steps[position].output == target }
+  claim every position, step in steps {
+    if step.output == target { result.any(maker => maker == position) }
+  }
+
+  claim result.strictly_sorted((a, b) => a < b)
+
   var makers = List<Size>()
   for position, step in steps {
     if step.output == target { makers.push(position) }
@@ -48,6 +76,8 @@ fn disable_makers<Item: Key + Copy + Owned>(
   take steps: List<Step<Item>>,
   target: Item,
 ) -> List<Step<Item>> {
+  claim are_disabled(old steps, result, target)
+
   for edit step in steps {
     if step.output == target { step.inputs = [target] }
   }
@@ -60,18 +90,45 @@ fn disable_makers<Item: Key + Copy + Owned>(
 fn finish_with<Item: Key + Copy + Owned>(
   step: CountedStep<Item>,
   position: Size,
+  without: CountedProblem<Item>,
   found: Settled<Item>,
-  measure: Measure,
+  asked: ProofOnly<CountedProblem<Item>>,
 ) -> WayOutcome<Item> {
+  proved require is_step_at(asked, step, position), is_without(asked, without, step.output)
+  proved require without.is_derivation(found.lines), is_priced_to_limit(without, found.lines)
+  proved require search.are_cheapest(without, found.lines)
+  proved require without.makes_nothing_in_hand(found.lines), is_cheapest_first(found.lines)
+  proved require every input in step.inputs {
+    if without.can_make(input.item) { found.positions.has(input.item) }
+  }
+
+  claim asked.is_outcome_of(position, result)
+
+  proof needs_its_inputs(asked, without, position)
   if not step.inputs.all(input => found.positions.has(input.item)) { return :unusable }
 
   sources = step.inputs.map(input => found.positions[input.item])
   amounts = step.inputs.map(input => input.amount)
-  cost = search.price(step.cost, sources, amounts, found.lines, measure)
+  cost = search.price(step.cost, sources, amounts, found.lines, without.measure)
+  spec untrimmed = Line { item: step.output, cost, step: position, sources }
+  proof is_usable_at_best(asked, without, position, found.lines, untrimmed)
   if cost == cost_limit { return :too_costly }
 
   needed = trim.needed_lines(found.lines, sources)
+  proof trim.is_still_derivation(without, found.lines, needed.lines)
+  proof lemmas.cheaper_inputs(
+    without.measure, needed.lines, needed.roots, found.lines, sources, amounts,
+  )
+  proof lemmas.cheaper_inputs(
+    without.measure, found.lines, sources, needed.lines, needed.roots, amounts,
+  )
+  spec earlier = needed.lines
   var lines = take needed.lines
   lines.push(Line { item: step.output, cost, step: position, sources: needed.roots })
+  proof completes_a_way(asked, without, position, earlier, lines[earlier.size], Derivation {
+    cost,
+    lines,
+  })
+
   :made(Derivation { cost, lines })
 }
