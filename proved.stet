@@ -1,5 +1,7 @@
 // Laws about two calls. This file is only here for its proofs, and users can't import it.
-import ./cheapest { CountedStep, Derivation, Line, Measure, Quantity, Step, Way, cost_limit }
+import ./cheapest {
+  CountedStep, Derivation, Line, Measure, Quantity, Step, Way, WayOutcome, cost_limit,
+}
 import ./internal/lemmas
 import ./rules {
   Candidate, CountedProblem, cost_in, has_lines_for, has_no_repeats, input_amounts, is_ranked,
@@ -196,6 +198,88 @@ fn holds_for_orders<Item: Key + Copy + Owned>(
 
   :planned(after) = second else return false
   after.cost <= before.cost
+}
+
+pub fn holds_for_ways_of_text(
+  steps: [CountedStep<Text>],
+  more: [CountedStep<Text>],
+  have: [Text],
+  target: Text,
+  measure: Measure,
+) -> Bool {
+  proved require every step in steps { more.has(step) }
+  claim result
+
+  holds_for_ways(steps, more, have, target, measure)
+}
+
+pub fn holds_for_ways_of_int(
+  steps: [CountedStep<Int>],
+  more: [CountedStep<Int>],
+  have: [Int],
+  target: Int,
+  measure: Measure,
+) -> Bool {
+  proved require every step in steps { more.has(step) }
+  claim result
+
+  holds_for_ways(steps, more, have, target, measure)
+}
+
+fn holds_for_ways<Item: Key + Copy + Owned>(
+  steps: [CountedStep<Item>],
+  more: [CountedStep<Item>],
+  have: [Item],
+  target: Item,
+  measure: Measure,
+) -> Bool {
+  proved require every step in steps { more.has(step) }
+  claim result
+
+  spec asked = CountedProblem {
+    steps: plain_steps(steps),
+    have,
+    measure,
+    amounts: input_amounts(steps),
+  }
+
+  spec larger = CountedProblem {
+    steps: plain_steps(more),
+    have,
+    measure,
+    amounts: input_amounts(more),
+  }
+
+  before = cheapest.compare(steps, have, target, measure)
+  after = cheapest.compare(more, have, target, measure)
+  for way in before {
+    spec to = new_position(way.step, asked, larger) else 0
+    proof way_carries_over(asked, larger, way, to)
+    prove more[to] == steps[way.step]
+    prove any other in after { other.step == to }
+    prove every other in after {
+      if other.step == to { is_no_worse(other.outcome, way.outcome) }
+    }
+
+    if not after.any(
+      other => more[other.step] == steps[way.step] and is_no_worse(other.outcome, way.outcome)
+    ) {
+      return false
+    }
+  }
+
+  true
+}
+
+fn is_no_worse<Item: Key + Copy + Owned>(
+  after: WayOutcome<Item>,
+  before: WayOutcome<Item>,
+) -> Bool {
+  match before {
+    :made(first) => after is :made(second) and second.cost <= first.cost
+    :too_costly => after is not :unusable
+    :unusable => true
+  }
 }
 
 pub fn first_way_wins_for_text(
@@ -407,5 +491,34 @@ proof fn has_same_total<Item: Key + Copy + Owned>(
 
   if order.last() is some(last) {
     has_same_total(measure, order[..order.size - 1], lines, moved)
+  }
+}
+
+// Each derivation that ended with the old step ends with it still, at its new position.
+proof fn way_carries_over<Item: Key + Copy + Owned>(
+  problem: CountedProblem<Item>,
+  larger: CountedProblem<Item>,
+  way: Way<Item>,
+  to: Size,
+) {
+  require is_part_of(problem, larger), problem.is_outcome_of(way.step, way.outcome)
+  require new_position(way.step, problem, larger) == to
+  claim if way.outcome is not :unusable { larger.can_use(to) }
+  claim every cost: Int {
+    if way.outcome is :made(made) and larger.way_costs_at_least(to, cost) { cost <= made.cost }
+  }
+
+  prove every other: Candidate<Item> {
+    if problem.ends_with(other.lines, way.step) { larger.can_use(to) }
+  } by {
+    carries_over(problem, larger, other.lines)
+    moved = Candidate { lines: renumbered(other.lines, problem, larger) }
+    prove larger.ends_with(moved.lines, to)
+  }
+
+  if way.outcome is :made(made) {
+    carries_over(problem, larger, made.lines)
+    moved = Candidate { lines: renumbered(made.lines, problem, larger) }
+    prove larger.ends_with(moved.lines, to) and larger.is_priced(moved.lines)
   }
 }
