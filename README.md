@@ -1,5 +1,5 @@
 # cheapest
-Finds the cheapest way to make something, when a step may need several inputs at once, as a crafting recipe or a data conversion does. You list the steps and what you have. You get back the cheapest derivation of a target, or the steps that are blocked and the inputs that they lack. You can also plan a whole order, with amounts.
+Finds the cheapest way to make something, when a step may need several inputs at once, as a crafting recipe or a data conversion does. You list the steps and what you have. You get back the cheapest derivation of a target, or the steps that are blocked and the inputs that they lack. You can also plan a whole order, with amounts, or compare the ways to make an item.
 
 Add it to a Stet program with `stet add DIR local/cheapest`, where DIR is this folder.
 
@@ -100,6 +100,43 @@ The order prints `take 360 ore`, `buy 204 coal`, `make 180 bar`, `make 40 blade`
 
 Time and memory don't grow with the amounts. There's one search for the whole order, which stops at its dearest item.
 
+## Comparing the ways
+`compare(steps, have, target, measure)` takes steps with amounts, and returns one entry for each step that makes the target. If no step does, there are none. It never fails.
+
+```stet
+import local/cheapest { CountedStep, Quantity }
+
+fn main() {
+  steps: List<CountedStep<Text>> = [
+    CountedStep { inputs: [Quantity("ore", 2)], output: "bar", cost: 7 },
+    CountedStep { inputs: [Quantity("meteorite", 1)], output: "blade", cost: 1 },
+    CountedStep { inputs: [Quantity("bar", 3)], output: "blade", cost: 3 },
+    CountedStep { inputs: [], output: "blade", cost: 15 },
+  ]
+
+  have: List<Text> = ["ore"]
+  for way in cheapest.compare(steps, have, "blade", :sum) {
+    match way.outcome {
+      :made(derivation) => Console.print("step {way.step}: {derivation.cost}")
+      :too_costly => Console.print("step {way.step}: too costly")
+      :unusable => Console.print("step {way.step}: unusable")
+    }
+  }
+}
+```
+The comparison prints `step 3: 15`, `step 2: 24` and `step 1: unusable`.
+
+An entry has its `step`'s position, and one of these as its `outcome`:
+- **`:made(derivation)`** is the cheapest derivation of the target that ends with that step.
+- **`:too_costly`** means that this would cost `cost_limit` or more.
+- **`:unusable`** means that no derivation ends with that step.
+
+The entries with a derivation come first, from cheapest to dearest, and ties go to the step that's listed first. The marked ones follow, in the list's order.
+
+No item is derived from itself, so a step's inputs have to be made without the target. A step that sharpens a blade into a blade is unusable, and a blade's bars never come from melting one down. It makes no difference whether the target is in hand: you're told what another would cost.
+
+There's one search for all the entries. Each derivation then takes a pass over the items that are in hand or that the search reached. So a few ways among a million steps take a second or two, but 100,000 ways that each have an input of their own take about ten seconds.
+
 ## What's proved
 These hold under both measures, for any steps, with or without amounts. All but the last are stated on `find` and `find_counted` in cheapest.stet, in terms that rules.stet and plain_rules.stet define.
 - A derivation ends with the target, has no line that it doesn't need, and puts each step after all of its inputs.
@@ -124,6 +161,15 @@ These hold for orders. All but the last are stated on `plan`, in terms that orde
 - A call always ends, and never panics, given enough memory.
 - Adding steps never raises an order's total or puts it out of reach (proved.stet).
 
+These hold for comparisons. All but the last two are stated on `compare`, in terms that way_rules.stet defines. Here a derivation only counts if it has the target in its last line alone.
+- Each step that makes the target has exactly one entry, no other step has any, and they're in the order described above.
+- Each derivation ends with its entry's step, puts each step after all of its inputs, repeats no item and has no line that it doesn't need. Its lines run from cheapest to dearest, and only the last can make what's in hand.
+- Each line's cost is exact, and no other derivation that ends with that step is cheaper.
+- A step is unusable exactly when no derivation ends with it. It's too costly exactly when some do, but none for less than the limit.
+- A call always ends, and never panics, given enough memory.
+- If the target isn't in hand and `find_counted` gives it a cost, the first entry has that cost (proved.stet).
+- When steps are added, each old step still has an entry that's no dearer, and that isn't unusable unless it was before (proved.stet).
+
 The compiler also checks that these calls use no clock, random numbers or other port, so the same input always gives the same answer.
 
 The proofs are checked for items of Text and of Int. For another type of item the code is the same, but these claims aren't proved again. Your program's release proves what the package's own functions require of each other, which can add ten seconds the first time.
@@ -134,9 +180,10 @@ To rely on one of those rules for your own items, claim it on a function of your
 - A step's missing inputs come in the order that it names them.
 - Where a free step can lose a tie, whether it does. There are just a few examples.
 - Where that tie is open, an item still has the same step in a plan as when it's asked for alone, and with an amount as when its input is named that many times.
+- Above its last line, a comparison's derivation gets each item in the cheapest way that doesn't use the target, with ties going as they do for `find`. If the target isn't in hand, `find_counted`'s derivation is one of the entries.
 - `step.counted()` gives the same step.
-- The speed, on a million steps or inputs in twelve shapes, five of them with amounts (test/large.stet). Each has to give the right answer within 30 seconds.
+- The speed, on a million steps or inputs in fourteen shapes, seven of them with amounts (test/large.stet). Each has to give the right answer within 30 seconds.
 - A program that imports the package can be released, with items of Text or of its own type, and the examples above print what this page says (test/importer.sh). So can one that has `must` lines, and claims of its own (test/strict_importer.sh).
 - A program from before there were amounts still builds, with its own proofs, and gets the same answers (test/old_importer.sh).
 
-The tests also compare thousands of answers and plans, with their ties and their order, against a model that tries every derivation. It shares no definitions with the claims.
+The tests also check thousands of answers, plans and comparisons, with their ties and their order, against a model that tries every derivation. It shares no definitions with the claims.

@@ -44,6 +44,9 @@ expect_output "$(readme_says 'The order prints')"
 readme_example 2 | sed 's/= \["ore"\]$/= []/' >src/main.stet
 expect_output "$(readme_says 'With nothing in hand, it prints')"
 
+readme_example 3 >src/main.stet
+expect_output "$(readme_says 'The comparison prints')"
+
 # A release proves parts of the package again for each type of item, so try one of the user's own.
 cat >src/main.stet <<'END'
 import local/cheapest { Cost, Step }

@@ -57,7 +57,7 @@ END
 stet release
 test "$(out/main)" = "made in 3"
 
-# The same goes for amounts and orders.
+# The same goes for amounts, orders and comparisons.
 cat >src/main.stet <<'END'
 must not panic
 must only panic explicitly
@@ -89,6 +89,20 @@ fn plan(
   cheapest.plan(steps, have, order, :sum)
 }
 
+fn compare(steps: [CountedStep<Asset>], have: [Asset], target: Asset) -> List<cheapest.Way<Asset>> {
+  spec asked = CountedProblem {
+    steps: plain_steps(steps),
+    have,
+    measure: :sum,
+    amounts: input_amounts(steps),
+  }
+
+  claim asked.lists_each_way(target, result)
+  claim every way in result { asked.is_outcome_of(way.step, way.outcome) }
+
+  cheapest.compare(steps, have, target, :sum)
+}
+
 fn main() {
   thumbnail: Asset = :image(Image { format: "png", width: 64 })
   steps: List<CountedStep<Asset>> = [
@@ -98,9 +112,10 @@ fn main() {
   have: List<Asset> = [:upload]
   if cheapest.find_counted(steps, have, thumbnail, :sum) is :made(derivation)
       and plan(steps, have, [Quantity(thumbnail, 5)]) is :planned(made) {
-    Console.print("one in {derivation.cost}, five in {made.cost}")
+    ways = compare(steps, have, thumbnail)
+    Console.print("one in {derivation.cost}, five in {made.cost}, {ways.size} way")
   }
 }
 END
 stet release
-test "$(out/main)" = "one in 3, five in 15"
+test "$(out/main)" = "one in 3, five in 15, 1 way"
