@@ -1,5 +1,5 @@
 // A program that uses the package. It plans two jobs in a smithy, one of which can't be done, and
-// then an order.
+// then an order. Last, it compares the ways to get an axe head.
 import cheapest { Blockage, Derivation, Measure, Quantity, Step }
 
 data Recipe { action: Text, needs: List<Text>, yields: Text, minutes: cheapest.Cost }
@@ -58,9 +58,23 @@ fn plan_order(title: Str, order: [Quantity<Text>]) {
   }
 }
 
+fn compare_ways(title: Str, target: Text) {
+  Console.print(title)
+  for way in cheapest.compare(steps.map(step => step.counted()), supplies, target, :sum) {
+    verdict = match way.outcome {
+      :made(derivation) => "{derivation.cost} minutes"
+      :too_costly => "too long to count"
+      :unusable => "can't be done"
+    }
+
+    Console.print("  {recipes[way.step].action} {target}: {verdict}")
+  }
+}
+
 fn main() {
   plan("An axe, working alone:", "axe", :sum)
   plan("An axe, with many hands:", "axe", :max)
   plan("A shield:", "shield", :sum)
   plan_order("Three axes and two spare planks:", [Quantity("axe", 3), Quantity("plank", 2)])
+  compare_ways("Ways to get an axe head:", "axe head")
 }

@@ -24,5 +24,8 @@ test "a lone smith trades for the axe head, a team forges it, and neither has a 
     "  saw plank: 5",
     "  trade for axe head: 3",
     "  fit axe: 3",
+    "Ways to get an axe head:",
+    "  trade for axe head: 45 minutes",
+    "  forge axe head: 58 minutes",
   ]
 }
