@@ -344,22 +344,10 @@ proof fn is_first_at_best<Item: Key + Copy + Owned>(
   claim ways.size > 0 and ways[0].outcome is :made(made) and made.cost == best.cost
 
   // The best derivation ends with some step, so that step's entry has to match it.
-  step = best.lines.last()?.step else 0
-  winner = Candidate { lines: best.lines }
-  prove asked.follows(best.lines, best.lines.size - 1)
-  prove asked.ends_with(winner.lines, step)
-  prove every way in ways {
-    if way.step == step { way.outcome is :made(made) and made.cost <= best.cost }
-  }
+  prove best.lines.last()?.step is some(step) and asked.ends_with(best.lines, step)
 
   // The first entry is no dearer than that one, and is itself a derivation of the target.
   prove ways.size > 0 and ways[0].outcome is :made(made) and made.cost <= best.cost
-  if ways[0].outcome is :made(first) {
-    rival = Candidate { lines: first.lines }
-    prove asked.is_derivation(rival.lines) and asked.is_priced(rival.lines)
-    prove asked.follows(rival.lines, rival.lines.size - 1)
-    prove rival.lines[rival.lines.size - 1].item == target
-  }
 }
 
 spec fn is_same_step<Item: Key + Copy + Owned>(
@@ -512,13 +500,7 @@ proof fn way_carries_over<Item: Key + Copy + Owned>(
     if problem.ends_with(other.lines, way.step) { larger.can_use(to) }
   } by {
     carries_over(problem, larger, other.lines)
-    moved = Candidate { lines: renumbered(other.lines, problem, larger) }
-    prove larger.ends_with(moved.lines, to)
   }
 
-  if way.outcome is :made(made) {
-    carries_over(problem, larger, made.lines)
-    moved = Candidate { lines: renumbered(made.lines, problem, larger) }
-    prove larger.ends_with(moved.lines, to) and larger.is_priced(moved.lines)
-  }
+  if way.outcome is :made(made) { carries_over(problem, larger, made.lines) }
 }

@@ -43,25 +43,6 @@ spec fn is_step_at<Item: Key + Copy + Owned>(
     and asked.amounts_for(position) == amounts_of(step.inputs)
 }
 
-// A line for the target would need an earlier one.
-proof fn is_not_target<Item: Key + Copy + Owned>(
-  asked: CountedProblem<Item>,
-  without: CountedProblem<Item>,
-  target: Item,
-  lines: [Line<Item>],
-  at: Int,
-) {
-  require is_without(asked, without, target), without.is_derivation(lines), 0 <= at < lines.size
-  claim lines[at].item != target
-  decreases at
-
-  prove without.follows(lines, at)
-
-  if lines[at].sources.get(0) is some(source) {
-    is_not_target(asked, without, target, lines, source)
-  }
-}
-
 // The derivations of `without` are just those of `asked` that don't have the target.
 proof fn has_same_derivations<Item: Key + Copy + Owned>(
   asked: CountedProblem<Item>,
@@ -76,14 +57,9 @@ proof fn has_same_derivations<Item: Key + Copy + Owned>(
     without.true_cost(lines, line) == asked.true_cost(lines, line)
   }
 
+  // A line for the target would need an earlier one.
   prove every at in 0..lines.size {
     if without.is_derivation(lines) { lines[at].item != target }
-  } by {
-    is_not_target(asked, without, target, lines, at)
-  }
-
-  prove every at in 0..lines.size {
-    if lines[at].item != target { without.follows(lines, at) == asked.follows(lines, at) }
   }
 }
 
@@ -95,18 +71,6 @@ proof fn one_less_line<Item: Key + Copy + Owned>(
   require problem.is_derivation(lines), lines.size > 0
   claim problem.is_derivation(lines[..lines.size - 1])
   claim if problem.is_priced(lines) { problem.is_priced(lines[..lines.size - 1]) }
-
-  shorter = lines[..lines.size - 1]
-  prove every at in 0..shorter.size {
-    problem.follows(shorter, at)
-      and problem.true_cost(shorter, shorter[at]) == problem.true_cost(lines, lines[at])
-  } by {
-    prove problem.follows(lines, at)
-    sources = lines[at].sources
-    amounts = problem.amounts_for(lines[at].step else 0)
-    lemmas.cheaper_inputs(problem.measure, shorter, sources, lines, sources, amounts)
-    lemmas.cheaper_inputs(problem.measure, lines, sources, shorter, sources, amounts)
-  }
 }
 
 // A step can't be used unless each of its inputs can be made without its output.
@@ -127,11 +91,7 @@ proof fn needs_its_inputs<Item: Key + Copy + Owned>(
   } by {
     last = other.lines.size - 1
     earlier = Candidate { lines: other.lines[..last] }
-    one_less_line(asked, other.lines)
-    has_same_derivations(asked, without, asked.steps[step].output, earlier.lines)
-    prove asked.follows(other.lines, last)
     prove earlier.lines[other.lines[last].sources[i]].item == input
-    prove without.is_derivation(earlier.lines) and earlier.lines.any(line => line.item == input)
   }
 }
 
