@@ -138,7 +138,9 @@ No item is derived from itself, so a step's inputs have to be made without the t
 There's one search for all the entries. Each derivation then takes a pass over the items that are in hand or that the search reached. So a few ways among a million steps take a second or two, but 100,000 ways that each have an input of their own take about ten seconds.
 
 ## What's proved
-These hold under both measures, for any steps, with or without amounts. All but the last are stated on `find` and `find_counted` in cheapest.stet, in terms that rules.stet and plain_rules.stet define.
+Every rule here is proved for Text and Int items, under both measures and for any steps. Other types of item are covered at the end.
+
+These hold for one target, with or without amounts. All but the last are stated on `find` and `find_counted` in cheapest.stet, in terms that rules.stet and plain_rules.stet define.
 - A derivation ends with the target, has no line that it doesn't need, and puts each step after all of its inputs.
 - No item is derived from itself, and no step is taken for an item that's in hand.
 - Lines run from cheapest to dearest.
@@ -151,7 +153,7 @@ These hold under both measures, for any steps, with or without amounts. All but 
 - Adding steps, anywhere in the list, never raises a target's cost or puts it out of reach (proved.stet).
 
 These hold for orders. All but the last are stated on `plan`, in terms that order_rules.stet defines.
-- A plan has one line for each item that the order needs, and no others. Its lines keep the rules above: each comes after its inputs, they run cheapest first, what's in hand isn't made, and ties go the same way.
+- A plan has one line for each item that the order needs, and no others. Its lines keep the rules above: each comes after its inputs, they run cheapest first, what's in hand isn't made, and ties follow the same rule, with the same exception for a free step.
 - Each line's cost is exact, and there's no cheaper way to make even one of its item.
 - Each amount is what's ordered plus what the later lines use up. It's marked as too many exactly when that's 2^63 - 1 or more.
 - A plan balances. Carried out from top to bottom, it never runs short, and leaves exactly the order. Where an amount is too many to count, this is about the true number.
@@ -161,20 +163,22 @@ These hold for orders. All but the last are stated on `plan`, in terms that orde
 - A call always ends, and never panics, given enough memory.
 - Adding steps never raises an order's total or puts it out of reach (proved.stet).
 
-These hold for comparisons. All but the last two are stated on `compare`, in terms that way_rules.stet defines. Here a derivation only counts if it has the target in its last line alone.
+These hold for comparisons. All but the last two are stated on `compare`, in terms that way_rules.stet defines. Here "derivation" means one that doesn't use the target to make the target, even if it's in hand.
 - Each step that makes the target has exactly one entry, no other step has any, and they're in the order described above.
 - Each derivation ends with its entry's step, puts each step after all of its inputs, repeats no item and has no line that it doesn't need. Its lines run from cheapest to dearest, and only the last can make what's in hand.
 - Each line's cost is exact, and no other derivation that ends with that step is cheaper.
 - A step is unusable exactly when no derivation ends with it. It's too costly exactly when some do, but none for less than the limit.
 - A call always ends, and never panics, given enough memory.
 - If the target isn't in hand and `find_counted` gives it a cost, the first entry has that cost (proved.stet).
-- When steps are added, each old step still has an entry that's no dearer, and that isn't unusable unless it was before (proved.stet).
+- Adding steps never removes an entry, raises its cost or makes it unusable (proved.stet).
 
 The compiler also checks that these calls use no clock, random numbers or other port, so the same input always gives the same answer.
 
-The proofs are checked for items of Text and of Int. For another type of item the code is the same, but these claims aren't proved again. Your program's release proves what the package's own functions require of each other, which can add ten seconds the first time.
+For a type of item other than Text or Int, the code is the same, but these rules aren't proved.
 
-To rely on one of those rules for your own items, claim it on a function of yours that makes the call, as test/strict_importer.sh does. Your program can also say `must terminate` and `must not panic`. The second rules out a recursive type of item, since hashing one could use up the stack.
+Your program's release repeats some of the package's inner proofs for your type of item, which can add ten seconds the first time. If one doesn't go through, the release is refused. That happens today with Bool items (REVIEWS.md).
+
+To rely on one of the rules above for your own items, claim it on a function of yours that makes the call, as test/strict_importer.sh does. Your program can also say `must terminate` and `must not panic`. The second rules out a recursive type of item, since hashing one could use up the stack.
 
 ## What's only tested
 - A step's missing inputs come in the order that it names them.
