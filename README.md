@@ -191,3 +191,8 @@ To rely on one of the rules above for your own items, claim it on a function of 
 - A program from before there were amounts still builds, with its own proofs, and gets the same answers (test/old_importer.sh).
 
 The tests also check thousands of answers, plans and comparisons, with their ties and their order, against a model that tries every derivation. It shares no definitions with the claims.
+
+## Changing the package
+An importer's release proves each `proved require` again, for its own type of item, with all that it rests on. The package's own gate doesn't, so run slow/item_types.sh after you change a proof.
+
+Keep `every item: Item` out of a `proved require`, and so too a term such as `can_make` that ranges over derivations. Those call the item's own check, and a release that can't tell that it returns won't use the package's claims. Make such a fact the condition of a claim.

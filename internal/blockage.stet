@@ -4,19 +4,22 @@ part blockage_order
 import ../cheapest { Blockage, BlockedStep, Step }
 import ../rules { CountedProblem, is_in_sequence, is_wanted_for, lists_each_once }
 
-// `settled` has every item that can be made, and no target is among them.
+// `settled` has every item that can be made, and no target is among them. The first of those is a
+// claim's condition, since it can't be a `proved require` (README.md, "Changing the package").
 pub fn explain<Item: Key + Copy + Owned>(
   problem: CountedProblem<Item>,
   targets: [Item],
   settled: Map<Item, Size>,
 ) -> Blockage<Item> {
   proved require every target in targets { not settled.has(target) }
-  proved require every item: Item { settled.has(item) == problem.can_make(item) }
   proved require every step in problem.steps {
     settled.has(step.output) or any input in step.inputs { not settled.has(input) }
   }
 
-  claim every blocked in result.steps { problem.is_blocked(blocked) }
+  claim if every item: Item { settled.has(item) == problem.can_make(item) } {
+    every blocked in result.steps { problem.is_blocked(blocked) }
+  }
+
   claim problem.traces_back(targets, result.steps)
   claim problem.has_dead_ends(targets, result)
   claim lists_each_once(result)
@@ -29,7 +32,7 @@ pub fn explain<Item: Key + Copy + Owned>(
   spec var ranks: [Int] = []
   while done < wanted.size {
     invariant 0 <= done <= wanted.size
-    invariant is_trail(problem, targets, wanted, blocked)
+    invariant is_trail(problem, targets, settled, wanted, blocked)
     invariant lists_makers(problem.steps, wanted, done, blocked)
     invariant is_listed_once(problem.steps, wanted, done, [], blocked)
     invariant is_wanted_in_order(targets, wanted, blocked)
@@ -41,7 +44,7 @@ pub fn explain<Item: Key + Copy + Owned>(
     if makers.get(wanted.key_at(done)) is some(candidates) {
       for at, step in candidates {
         invariant at_first.items().is_prefix_of(wanted.items())
-        invariant is_trail(problem, targets, wanted, blocked)
+        invariant is_trail(problem, targets, settled, wanted, blocked)
         invariant lists_makers(problem.steps, wanted, done, blocked)
         invariant every earlier in 0..at { lists(blocked, candidates[earlier]) }
         invariant is_listed_once(problem.steps, wanted, done, candidates[..at], blocked)
@@ -52,11 +55,11 @@ pub fn explain<Item: Key + Copy + Owned>(
         spec before = wanted
         prove problem.steps[step].output == item and wanted.has(item) and not settled.has(item)
         spec next = BlockedStep { step, missing }
-        prove problem.is_blocked(next)
+        prove lacks(problem.steps, settled, next)
         wanted.extend(missing)
-        proof trail_grows(problem, targets, before, wanted, blocked, next)
+        proof trail_grows(problem, targets, settled, before, wanted, blocked, next)
         proof stays_listed_once(problem.steps, before, wanted, done, candidates, at, blocked, next)
-        proof stays_wanted_in_order(problem, targets, before, wanted, blocked, next)
+        proof stays_wanted_in_order(problem, targets, settled, before, wanted, blocked, next)
         proof stays_ranked(problem.steps, before, wanted, done, blocked, ranks, next)
         spec ranks = ranks + [done]
         blocked.push(BlockedStep { step, missing })
@@ -71,7 +74,7 @@ pub fn explain<Item: Key + Copy + Owned>(
     done += 1
   }
 
-  proof trail_is_complete(problem, targets, wanted, blocked)
+  proof trail_is_complete(problem, targets, settled, wanted, blocked)
   dead_ends = wanted.keys().filter(item => not makers.has(item))
   prove every item: Item {
     dead_ends.has(item) == (wanted.has(item) and not makers.has(item))
@@ -150,18 +153,31 @@ spec fn lists_makers<Item: Key + Copy + Owned>(
   }
 }
 
+// The step lacks something, and `missing` has just those of its inputs that aren't settled.
+spec fn lacks<Item: Key + Copy + Owned>(
+  steps: [Step<Item>],
+  settled: Map<Item, Size>,
+  blocked: BlockedStep<Item>,
+) -> Bool {
+  step = steps.get(blocked.step) else return false
+  blocked.missing.size > 0 and every item: Item {
+    blocked.missing.has(item) == (step.inputs.has(item) and not settled.has(item))
+  }
+}
+
 // All that has been found so far is really in the targets' way.
 spec fn is_trail<Item: Key + Copy + Owned>(
   problem: CountedProblem<Item>,
   targets: [Item],
+  settled: Map<Item, Size>,
   wanted: Set<Item>,
   blocked: [BlockedStep<Item>],
 ) -> Bool {
   (every item: Item {
     wanted.has(item) == is_wanted_for(item, targets, blocked, blocked.size)
   })
-    and (every item: Item { not (wanted.has(item) and problem.can_make(item)) })
-    and (every listed in blocked { problem.is_blocked(listed) })
+    and (every item: Item { not (wanted.has(item) and settled.has(item)) })
+    and (every listed in blocked { lacks(problem.steps, settled, listed) })
     and every at in 0..blocked.size {
       problem.steps.get(blocked[at].step) is some(step)
         and is_wanted_for(step.output, targets, blocked, at)
@@ -171,27 +187,29 @@ spec fn is_trail<Item: Key + Copy + Owned>(
 proof fn trail_grows<Item: Key + Copy + Owned>(
   problem: CountedProblem<Item>,
   targets: [Item],
+  settled: Map<Item, Size>,
   before: Set<Item>,
   after: Set<Item>,
   blocked: [BlockedStep<Item>],
   next: BlockedStep<Item>,
 ) {
-  require is_trail(problem, targets, before, blocked), problem.is_blocked(next)
+  require is_trail(problem, targets, settled, before, blocked), lacks(problem.steps, settled, next)
   require before.has(problem.steps[next.step].output)
   require every item: Item {
     after.has(item) == (before.has(item) or next.missing.has(item))
   }
 
-  claim is_trail(problem, targets, after, blocked + [next])
+  claim is_trail(problem, targets, settled, after, blocked + [next])
 }
 
 proof fn trail_is_complete<Item: Key + Copy + Owned>(
   problem: CountedProblem<Item>,
   targets: [Item],
+  settled: Map<Item, Size>,
   wanted: Set<Item>,
   blocked: [BlockedStep<Item>],
 ) {
-  require is_trail(problem, targets, wanted, blocked),
+  require is_trail(problem, targets, settled, wanted, blocked),
     lists_makers(problem.steps, wanted, wanted.size, blocked)
   claim problem.traces_back(targets, blocked)
 

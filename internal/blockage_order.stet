@@ -80,13 +80,14 @@ spec fn is_wanted_in_order<Item: Key + Copy + Owned>(
 proof fn stays_wanted_in_order<Item: Key + Copy + Owned>(
   problem: CountedProblem<Item>,
   targets: [Item],
+  settled: Map<Item, Size>,
   before: Set<Item>,
   after: Set<Item>,
   blocked: [BlockedStep<Item>],
   next: BlockedStep<Item>,
 ) {
-  require is_trail(problem, targets, before, blocked)
-  require is_trail(problem, targets, after, blocked + [next])
+  require is_trail(problem, targets, settled, before, blocked)
+  require is_trail(problem, targets, settled, after, blocked + [next])
   require before.items().is_prefix_of(after.items()), is_wanted_in_order(targets, before, blocked)
   claim is_wanted_in_order(targets, after, blocked + [next])
 

@@ -167,10 +167,7 @@ fn Agenda.new(problem: CountedProblem<Item>, settled: Settled<Item>) -> Agenda<I
 fn Agenda.wake(edit self, problem: CountedProblem<Item>, settled: Settled<Item>, item: Item) {
   proved require @is_sound(problem, settled.lines)
   proved require every step in 0..problem.steps.size { @tracks(problem, settled, step) }
-  proved require every other: Item {
-    other == item or not (@waiting.has(other) and settled.positions.has(other))
-  }
-
+  proved require every other, _ in @waiting { other == item or not settled.positions.has(other) }
   claim @is_sound(problem, settled.lines), @is_complete(problem, settled)
   claim if (old self).is_best_first() { @is_best_first() }
 

@@ -94,24 +94,29 @@ fn finish_with<Item: Key + Copy + Owned>(
   found: Settled<Item>,
   asked: ProofOnly<CountedProblem<Item>>,
 ) -> WayOutcome<Item> {
-  proved require is_step_at(asked, step, position), is_without(asked, without, step.output)
+  // These can't be a `proved require` (README.md, "Changing the package").
+  spec is_best = is_without(asked, without, step.output)
+    and search.are_cheapest(without, found.lines)
+    and every input in step.inputs {
+      if without.can_make(input.item) { found.positions.has(input.item) }
+    }
+
+  proved require is_step_at(asked, step, position)
   proved require without.is_derivation(found.lines), is_priced_to_limit(without, found.lines)
-  proved require search.are_cheapest(without, found.lines)
   proved require without.makes_nothing_in_hand(found.lines), is_cheapest_first(found.lines)
-  proved require every input in step.inputs {
-    if without.can_make(input.item) { found.positions.has(input.item) }
-  }
+  claim if is_best { asked.is_outcome_of(position, result) }
 
-  claim asked.is_outcome_of(position, result)
-
-  proof needs_its_inputs(asked, without, position)
+  proof if is_best { needs_its_inputs(asked, without, position) }
   if not step.inputs.all(input => found.positions.has(input.item)) { return :unusable }
 
   sources = step.inputs.map(input => found.positions[input.item])
   amounts = step.inputs.map(input => input.amount)
   cost = search.price(step.cost, sources, amounts, found.lines, without.measure)
   spec untrimmed = Line { item: step.output, cost, step: position, sources }
-  proof is_usable_at_best(asked, without, position, found.lines, untrimmed)
+  proof if is_best {
+    is_usable_at_best(asked, without, position, found.lines, untrimmed)
+  }
+
   if cost == cost_limit { return :too_costly }
 
   needed = trim.needed_lines(found.lines, sources)
@@ -125,10 +130,12 @@ fn finish_with<Item: Key + Copy + Owned>(
   spec earlier = needed.lines
   var lines = take needed.lines
   lines.push(Line { item: step.output, cost, step: position, sources: needed.roots })
-  proof completes_a_way(asked, without, position, earlier, lines[earlier.size], Derivation {
-    cost,
-    lines,
-  })
+  proof if is_best {
+    completes_a_way(asked, without, position, earlier, lines[earlier.size], Derivation {
+      cost,
+      lines,
+    })
+  }
 
   :made(Derivation { cost, lines })
 }
