@@ -34,3 +34,19 @@ in_each_container 'fn starts_with_one(n: Int) -> Bool {
 }
 
 type Part = Int where starts_with_one(it)' 'Part.of(17) else return'
+
+# The prover treats a type with very few values in its own way.
+in_each_container 'type Part = Bool' true
+in_each_container 'type Part = ()' '()'
+in_each_container 'type Part = | only' :only
+
+# If the type has just one value, the bar is the ore.
+answers='find: 0
+find_counted: 0
+plan: take 4 ore, for 0
+compare: step 0 unusable
+with nothing in hand: step 0 lacks ore, dead ends []'
+
+release_with "$both_lines" 'type It = ()' '()' '()'
+release_with "$both_lines" 'type It = | only' :only :only
+release_with "$both_lines" 'data It {}' 'It {}' 'It {}'
