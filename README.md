@@ -176,7 +176,7 @@ The compiler also checks that these calls use no clock, random numbers or other 
 
 For a type of item other than Text or Int, the code is the same, but these rules aren't proved.
 
-Your program's release repeats some of the package's inner proofs for your type of item, which can add ten seconds the first time. If one doesn't go through, the release is refused. That happens today with Bool items (REVIEWS.md).
+Your program's release repeats some of the package's inner proofs for your type of item, which can add ten seconds the first time.
 
 To rely on one of the rules above for your own items, claim it on a function of yours that makes the call, as test/strict_importer.sh does. Your program can also say `must terminate` and `must not panic`. The second rules out a recursive type of item, since hashing one could use up the stack.
 

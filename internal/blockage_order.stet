@@ -146,6 +146,26 @@ proof fn stays_ranked<Item: Key + Copy + Owned>(
   claim is_ranked(steps, after, done, blocked + [next], ranks + [done])
 }
 
+// What a blocked step lacks is at most one step farther from the targets than its output.
+proof fn is_one_step_on<Item: Key + Copy + Owned>(
+  problem: CountedProblem<Item>,
+  targets: [Item],
+  blocked: [BlockedStep<Item>],
+  distance: Int,
+  user: Int,
+  item: Item,
+) {
+  require 0 <= user < blocked.size, blocked[user].step < problem.steps.size, distance > 0
+  require blocked[user].missing.has(item)
+  require problem.is_within(
+    targets,
+    blocked,
+    distance - 1,
+    problem.steps[blocked[user].step].output,
+  )
+  claim problem.is_within(targets, blocked, distance, item)
+}
+
 // If an item is within some distance, then so are all that were wanted before it. That's because a
 // step that lacks one of those is listed no later, and so by induction is no farther away.
 proof fn earlier_is_within<Item: Key + Copy + Owned>(
@@ -197,6 +217,17 @@ proof fn earlier_is_within<Item: Key + Copy + Owned>(
           ranks[other],
           ranks[user],
         )
+      }
+
+      // One of those steps lacks the first item. Don't prune the rest, which Bool items need.
+      prove is_wanted_for(second, targets, blocked, user + 1)
+      prove is_wanted_for(first, targets, blocked, user + 1)
+      prove every other in 0..user + 1 {
+        if blocked[other].missing.has(first) {
+          problem.is_within(targets, blocked, distance, first)
+        }
+      } by {
+        is_one_step_on(problem, targets, blocked, distance, other, first)
       }
     }
   }
