@@ -195,4 +195,6 @@ The tests also check thousands of answers, plans and comparisons, with their tie
 ## Changing the package
 An importer's release proves each `proved require` again, for its own type of item, with all that it rests on. The package's own gate doesn't, so run slow/item_types.sh after you change a proof.
 
-Keep `every item: Item` out of a `proved require`, and so too a term such as `can_make` that ranges over derivations. Those call the item's own check, and a release that can't tell that it returns won't use the package's claims. Make such a fact the condition of a claim.
+So a `proved require` should only have what it takes to end without a panic. Make any other fact the condition of a claim. These in particular get a release refused:
+- `every item: Item`, or a term such as `can_make` that ranges over derivations. They call the item's own check, and a release can't tell that it returns.
+- `has_no_repeats` and `items_of`, which the prover can't follow for some items with a part that has just one value, such as `()`.

@@ -8,6 +8,7 @@ import ../rules {
 }
 import ./lemmas { is_priced_to_limit, supplies }
 import ./search { are_cheapest, step_amounts }
+import ./trim { are_all_used }
 
 // A count stops at amount_limit, which stands for that many or more. An item that's too many to
 // count needs at least as many of each input, so no other count is thrown off.
@@ -20,9 +21,8 @@ pub fn with_amounts<Item: Key + Copy + Owned>(
   roots: [Size],
   lines: [Line<Item>],
 ) -> List<PlanLine<Item>> {
-  proved require problem.is_derivation(lines), has_no_repeats(lines)
-  proved require has_just_needed_lines(lines, items_of(order))
-  proved require roots.size == order.size, supplies(lines, roots, items_of(order))
+  proved require problem.is_derivation(lines), are_all_used(lines, roots)
+  proved require roots.size == order.size, every root in roots { root < lines.size }
   claim result.size == lines.size and every at, line in lines {
     result[at].item == line.item
       and result[at].cost == line.cost
@@ -30,15 +30,17 @@ pub fn with_amounts<Item: Key + Copy + Owned>(
       and result[at].sources == line.sources
   }
 
-  claim every at, line in result {
-    match line.amount {
-      :exactly(amount) => amount == problem.true_amount(order, lines, at) and amount < amount_limit
-      :too_many => problem.true_amount(order, lines, at) >= amount_limit
+  claim if has_no_repeats(lines) and supplies(lines, roots, items_of(order)) {
+    every at, line in result {
+      match line.amount {
+        :exactly(amount) =>
+          amount == problem.true_amount(order, lines, at) and amount < amount_limit
+        :too_many => problem.true_amount(order, lines, at) >= amount_limit
+      }
     }
   }
 
   counts = count_lines(problem, order, roots, lines)
-  prove every at in 0..lines.size { counts[at] >= 1 } by { is_in_demand(problem, order, lines, at) }
   List.filled_by(lines.size, at => PlanLine {
     item: lines[at].item,
     cost: lines[at].cost,
@@ -55,36 +57,51 @@ fn count_lines<Item: Key + Copy + Owned>(
   roots: [Size],
   lines: [Line<Item>],
 ) -> List<Tally> {
-  proved require problem.is_derivation(lines), has_no_repeats(lines)
-  proved require roots.size == order.size, supplies(lines, roots, items_of(order))
-  claim result.size == lines.size and every at in 0..lines.size {
-    result[at] == min(problem.true_amount(order, lines, at), amount_limit)
+  spec is_by_item = has_no_repeats(lines) and supplies(lines, roots, items_of(order))
+
+  proved require problem.is_derivation(lines), are_all_used(lines, roots)
+  proved require roots.size == order.size, every root in roots { root < lines.size }
+  claim result.size == lines.size and every count in result { count >= 1 }
+  claim if is_by_item {
+    every at in 0..lines.size {
+      result[at] == min(problem.true_amount(order, lines, at), amount_limit)
+    }
   }
 
   var counts = List<Tally>.filled(lines.size, 0)
   add_uses(edit counts, roots, order.map(entry => entry.amount), 1)
 
   for at in reverse 0..lines.size {
-    invariant counts.size == lines.size and every k in 0..lines.size {
-      counts[k] == min(problem.demand(order, lines, max(at, k + 1), lines[k].item), amount_limit)
+    invariant counts.size == lines.size, every root in roots { counts[root] >= 1 }
+    invariant every later in at..lines.size {
+      every source in lines[later].sources { counts[source] >= 1 }
+    }
+
+    invariant if is_by_item {
+      every k in 0..lines.size {
+        counts[k] == min(problem.demand(order, lines, max(at, k + 1), lines[k].item), amount_limit)
+      }
     }
 
     step = lines[at].step else continue
     runs = counts[at]
+    prove runs >= 1
     add_uses(edit counts, lines[at].sources, step_amounts(problem, step), runs)
-    prove every k in 0..lines.size {
-      counts[k] == min(problem.demand(order, lines, max(at, k + 1), lines[k].item), amount_limit)
-    } by {
-      is_same_by_item(
-        lines,
-        lines[at].sources,
-        problem.steps[step].inputs,
-        problem.amounts_for(step),
-        k,
-      )
+    proof if is_by_item {
+      prove every k in 0..lines.size {
+        counts[k] == min(problem.demand(order, lines, max(at, k + 1), lines[k].item), amount_limit)
+      } by {
+        is_same_by_item(
+          lines,
+          lines[at].sources,
+          problem.steps[step].inputs,
+          problem.amounts_for(step),
+          k,
+        )
 
-      // A line uses nothing from itself or from later lines, so their counts are final.
-      prove k < at or amount_from(lines[at].sources, problem.amounts_for(step), k) == 0
+        // A line uses nothing from itself or from later lines, so their counts are final.
+        prove k < at or amount_from(lines[at].sources, problem.amounts_for(step), k) == 0
+      }
     }
   }
 
@@ -96,6 +113,9 @@ fn add_uses(edit counts: List<Tally>, sources: [Size], amounts: [Amount], runs: 
   claim counts.size == old counts.size and every k in 0..counts.size {
     counts[k] == min((old counts)[k] + runs * amount_from(sources, amounts, k), amount_limit)
   }
+
+  claim every k in 0..counts.size { counts[k] >= (old counts)[k] }
+  claim every source in sources { counts[source] >= runs }
 
   for i, source in sources {
     counts[source] = counts[source].saturating_add(runs.saturating_mul(amounts.get(i) else 1))

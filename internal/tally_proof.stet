@@ -30,47 +30,6 @@ proof fn is_same_by_item<Item: Key + Copy + Owned>(
   }
 }
 
-proof fn demand_only_falls<Item: Key + Copy + Owned>(
-  problem: CountedProblem<Item>,
-  order: [Quantity<Item>],
-  lines: [Line<Item>],
-  from: Int,
-  later: Int,
-  item: Item,
-) {
-  require 0 <= from <= later <= lines.size
-  claim problem.demand(order, lines, from, item) >= problem.demand(order, lines, later, item)
-  decreases later - from
-
-  if from < later {
-    demand_only_falls(problem, order, lines, from + 1, later, item)
-  }
-}
-
-// A line's item is ordered, or is used by a later line that's in demand itself.
-proof fn is_in_demand<Item: Key + Copy + Owned>(
-  problem: CountedProblem<Item>,
-  order: [Quantity<Item>],
-  lines: [Line<Item>],
-  at: Int,
-) {
-  require problem.is_derivation(lines), has_just_needed_lines(lines, items_of(order))
-  require 0 <= at < lines.size
-  claim problem.true_amount(order, lines, at) >= 1
-  decreases lines.size - at
-
-  item = lines[at].item
-  demand_only_falls(problem, order, lines, at + 1, lines.size, item)
-  prove every later in at + 1..lines.size {
-    if lines[later].sources.any(source => source == at) {
-      problem.true_amount(order, lines, at) >= 1
-    }
-  } by {
-    is_in_demand(problem, order, lines, later)
-    demand_only_falls(problem, order, lines, at + 1, later, item)
-  }
-}
-
 // If no ordered item is cheaper in `other`, then neither is the order.
 proof fn compare_totals<Item: Key + Copy + Owned>(
   measure: Measure,

@@ -9,12 +9,13 @@ pub data Trimmed<Item: Owned> { lines: List<Line<Item>>, roots: List<Size> }
 // Returns the lines at `roots` and those that they're made from, in the same order.
 pub fn needed_lines<Item: Key + Copy + Owned>(lines: [Line<Item>], roots: [Size]) -> Trimmed<Item> {
   proved require every root in roots { root < lines.size }
-  proved require refers_back(lines), has_no_repeats(lines)
+  proved require refers_back(lines)
   claim is_excerpt(result.lines, lines)
   claim result.roots.size == roots.size
     and every i, root in roots { is_copy(result.lines, result.roots[i], lines, root) }
 
-  claim has_no_repeats(result.lines)
+  claim are_all_used(result.lines, result.roots)
+  claim if has_no_repeats(lines) { has_no_repeats(result.lines) }
   claim has_just_needed_lines(result.lines, roots.map(root => lines[root].item))
   claim if is_cheapest_first(lines) { is_cheapest_first(result.lines) }
 
@@ -106,6 +107,14 @@ fn mark_all(edit marks: List<Bool>, positions: [Size]) {
 pub spec fn refers_back<Item: Key + Copy + Owned>(lines: [Line<Item>]) -> Bool {
   every at, line in lines {
     every source in line.sources { source < at }
+  }
+}
+
+// Each line is at one of the `roots`, or supplies a later one.
+pub spec fn are_all_used<Item: Key + Copy + Owned>(lines: [Line<Item>], roots: [Size]) -> Bool {
+  every at in 0..lines.size {
+    roots.any(root => root == at)
+      or any later in at + 1..lines.size { lines[later].sources.any(source => source == at) }
   }
 }
 

@@ -95,13 +95,13 @@ fn finish_with<Item: Key + Copy + Owned>(
   asked: ProofOnly<CountedProblem<Item>>,
 ) -> WayOutcome<Item> {
   // These can't be a `proved require` (README.md, "Changing the package").
-  spec is_best = is_without(asked, without, step.output)
+  spec is_best = is_step_at(asked, step, position)
+    and is_without(asked, without, step.output)
     and search.are_cheapest(without, found.lines)
     and every input in step.inputs {
       if without.can_make(input.item) { found.positions.has(input.item) }
     }
 
-  proved require is_step_at(asked, step, position)
   proved require without.is_derivation(found.lines), is_priced_to_limit(without, found.lines)
   proved require without.makes_nothing_in_hand(found.lines), is_cheapest_first(found.lines)
   claim if is_best { asked.is_outcome_of(position, result) }
