@@ -24,7 +24,8 @@ This prints `ore: 0`, `coal: 2`, `bar: 7` and `blade: 17`. Without the ore, it p
 
 ## The question
 `find(steps, have, target, measure)` asks about one target.
-- An item can be anything that can be a Map's key and borrows nothing, such as a Text, an Int or a variant, but not a Str.
+- An item can be anything that can be a Map's key and borrows nothing, such as a Text, an Int, a Bool, a variant, a record or a checked name. A Str borrows, so write a Text in its place.
+- If your program says `must not panic`, an item can't be of a recursive type, such as a tree, or have a part that is. Stet doesn't let such a program compare or hash one, since that could use up the stack. Keep those values in a list and use their positions as the items, or say `must only panic explicitly` in place of that line.
 - A step's cost is a whole number, 0 or more. Check one from outside with `cheapest.Cost.of(n)`.
 - Name an input twice to need two of it, or give it an amount, as below. A step with no inputs is something that you can buy.
 - One run of a step makes one item.
@@ -178,7 +179,7 @@ For a type of item other than Text or Int, the code is the same, but these rules
 
 Your program's release repeats some of the package's inner proofs for your type of item, which can add ten seconds the first time.
 
-To rely on one of the rules above for your own items, claim it on a function of yours that makes the call, as test/strict_importer.sh does. Your program can also say `must terminate` and `must not panic`. The second rules out a recursive type of item, since hashing one could use up the stack.
+To rely on one of the rules above for your own items, claim it on a function of yours that makes the call, as test/strict_importer.sh does. Your program can also say `must terminate` and `must not panic`.
 
 ## What's only tested
 - A step's missing inputs come in the order that it names them.

@@ -40,6 +40,10 @@ in_each_container 'type Part = Bool' true
 in_each_container 'type Part = ()' '()'
 in_each_container 'type Part = | only' :only
 
+# `must not panic` rules out a recursive type, so this has the line that README.md gives in its place.
+release_with 'must only panic explicitly
+must terminate' 'type It = leaf | node(List<It>)' :leaf ':node([:leaf])'
+
 # If the type has just one value, the bar is the ore.
 answers='find: 0
 find_counted: 0
