@@ -49,7 +49,69 @@ fn check_made_from_parts() {
   check("a prize that's made from a part", steps, expected)
 }
 
+// How the unrelated items come to be reached by the search.
+type Clutter = in_hand | bought | chained
+
+// What each way needs. A part is dearer than all the clutter, and item 0 is in hand, so their lines
+// are at the two ends of the search.
+type Needs = nothing | shared_part | own_part | missing_part
+
+fn with_clutter(
+  kind: Clutter,
+  take steps: List<CountedStep<Int>>,
+) -> (List<CountedStep<Int>>, List<Int>) {
+  items = List.filled_by(clutter / 5, n => prize - 1 - n)
+  if kind is :in_hand { return (steps, items + [0]) }
+  for at, item in items {
+    var inputs = List<Quantity<Int>>()
+    if kind is :chained and at > 0 { inputs = [Quantity(item + 1, 1)] }
+    steps.push(CountedStep { inputs, output: item, cost: 1 })
+  }
+
+  (steps, [0])
+}
+
+fn ways_that_need(needs: Needs, count: Size) -> List<CountedStep<Int>> {
+  var steps = List<CountedStep<Int>>()
+  for k in 1..=count {
+    part = if needs is :own_part { k } else { 1 }
+    if needs is :shared_part | :own_part and part == k {
+      steps.push(CountedStep { inputs: [], output: part, cost: 1 << 40 })
+    }
+
+    var inputs = List<Quantity<Int>>()
+    if needs is not :nothing { inputs = [Quantity(0, 1), Quantity(part, 1)] }
+    steps.push(CountedStep { inputs, output: prize, cost: 1 })
+  }
+
+  steps
+}
+
+// A comparison should take about as long as one search of everything, plus the same number of
+// entries in small comparisons that have no clutter.
+fn check_growth(kind: Clutter, needs: Needs) {
+  shape = "clutter that's {kind}, and ways that need {needs}"
+  (steps, have) = with_clutter(kind, ways_that_need(needs, ways))
+  few = ways_that_need(needs, 100)
+
+  start = Clock.monotonic()
+  is_searched = cheapest.find_counted(steps, have, Int.max_value(), :sum) is :blocked(_)
+  var entries = 0
+  for _ in 0..ways / 100 { entries += cheapest.compare(few, [0], prize, :sum).size }
+  fair = Clock.monotonic() - start
+
+  found = cheapest.compare(steps, have, prize, :sum)
+  elapsed = Clock.monotonic() - start - fair
+  Console.print("{shape}: {elapsed}, where {fair} is fair")
+  if not is_searched or found.size != entries { fail WrongAnswer { shape } }
+  if elapsed > fair * 5 + 2s { fail TooSlow { shape } }
+}
+
 fn main() {
+  for kind in Clutter.all {
+    for needs in Needs.all { check_growth(kind, needs) }
+  }
+
   check_bought()
   check_made_from_parts()
 }
