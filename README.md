@@ -136,7 +136,7 @@ The entries with a derivation come first, from cheapest to dearest, and ties go 
 
 No item is derived from itself, so a step's inputs have to be made without the target. A step that sharpens a blade into a blade is unusable, and a blade's bars never come from melting one down. It makes no difference whether the target is in hand: you're told what another would cost.
 
-There's one search for all the entries. Each derivation then takes a pass over the items that are in hand or that the search reached. So a few ways among a million steps take a second or two, but 100,000 ways that each have an input of their own take about ten seconds.
+There's one search for all the entries, which takes about as long as `find`'s. Beyond that, the time goes with the size of the answer: about k log k for k entries, lines and sources in all. An entry takes no longer because much else is in hand or can be made. So 100,000 ways of two lines each take under a second, even with a million unrelated items in hand. Each entry has its own copy of its lines, so many ways that share a long derivation make a large answer.
 
 ## What's proved
 Every rule here is proved for Text and Int items, under both measures and for any steps. Other types of item are covered at the end.
@@ -188,6 +188,7 @@ To rely on one of the rules above for your own items, claim it on a function of 
 - Above its last line, a comparison's derivation gets each item in the cheapest way that doesn't use the target, with ties going as they do for `find`. If the target isn't in hand, `find_counted`'s derivation is one of the entries.
 - `step.counted()` gives the same step.
 - The speed, on a million steps or inputs in fourteen shapes, seven of them with amounts (test/large.stet). Each has to give the right answer within 30 seconds.
+- A comparison's time goes with one search and its answer, among many unrelated items (test/clutter.stet).
 - A program that imports the package can be released, with items of Text or of its own type, and the examples above print what this page says (test/importer.sh). So can one that has `must` lines, and claims of its own (test/strict_importer.sh).
 - A program from before there were amounts still builds, with its own proofs, and gets the same answers (test/old_importer.sh).
 

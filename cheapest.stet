@@ -219,7 +219,8 @@ fn answer<Item: Key + Copy + Owned>(problem: CountedProblem<Item>, target: Item)
 
   cost = found.lines[position].cost
   if cost == cost_limit { fail TooCostly {} }
-  lines = trim.needed_lines(found.lines, [position]).lines
+  var workspace = trim.Workspace(found.lines.size)
+  lines = trim.needed_lines(found.lines, [position], edit workspace).lines
   proof trim.is_still_derivation(problem, found.lines, lines)
   :made(Derivation { cost, lines })
 }
@@ -284,7 +285,8 @@ pub fn plan<Item: Key + Copy + Owned>(
   }
 
   positions = targets.map(target => found.positions[target])
-  needed = trim.needed_lines(found.lines, positions)
+  var workspace = trim.Workspace(found.lines.size)
+  needed = trim.needed_lines(found.lines, positions, edit workspace)
   proof trim.is_still_derivation(problem, found.lines, needed.lines)
   prove positions.map(root => found.lines[root].item) == items_of(order)
   prove search.are_cheapest(problem, needed.lines)

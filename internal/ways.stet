@@ -39,12 +39,12 @@ pub fn in_list_order<Item: Key + Copy + Owned>(
   inputs = makers.flat_map(step => steps[step].inputs.map(input => input.item))
   found = search.run(without, inputs)
 
-  var ways = List<Way<Item>>()
+  var ways = List<Way<Item>>(), workspace = trim.Workspace(found.lines.size)
   for at, step in makers {
     invariant ways.size == at and every i, way in ways { way.step == makers[i] }
     invariant every way in ways { asked.is_outcome_of(way.step, way.outcome) }
 
-    outcome = finish_with(steps[step], step, without, found, proof_only(asked))
+    outcome = finish_with(steps[step], step, without, found, edit workspace, proof_only(asked))
     ways.push(Way { step, outcome })
   }
 
@@ -92,6 +92,7 @@ fn finish_with<Item: Key + Copy + Owned>(
   position: Size,
   without: CountedProblem<Item>,
   found: Settled<Item>,
+  edit workspace: trim.Workspace,
   asked: ProofOnly<CountedProblem<Item>>,
 ) -> WayOutcome<Item> {
   // These can't be a `proved require` (README.md, "Changing the package").
@@ -102,8 +103,10 @@ fn finish_with<Item: Key + Copy + Owned>(
       if without.can_make(input.item) { found.positions.has(input.item) }
     }
 
+  proved require workspace.is_ready_for(found.lines.size)
   proved require without.is_derivation(found.lines), is_priced_to_limit(without, found.lines)
   proved require without.makes_nothing_in_hand(found.lines), is_cheapest_first(found.lines)
+  claim workspace.is_ready_for(found.lines.size)
   claim if is_best { asked.is_outcome_of(position, result) }
 
   proof if is_best { needs_its_inputs(asked, without, position) }
@@ -119,7 +122,7 @@ fn finish_with<Item: Key + Copy + Owned>(
 
   if cost == cost_limit { return :too_costly }
 
-  needed = trim.needed_lines(found.lines, sources)
+  needed = trim.needed_lines(found.lines, sources, edit workspace)
   proof trim.is_still_derivation(without, found.lines, needed.lines)
   proof lemmas.cheaper_inputs(
     without.measure, needed.lines, needed.roots, found.lines, sources, amounts,

@@ -124,3 +124,10 @@ test "a tie goes to the step that's listed first, even a free one that find_coun
   expect cheapest.find_counted(steps, ore, "blade", :sum) is :made(derivation)
     and derivation.lines.last()?.step == 1
 }
+
+test "unrelated items change no entry, wherever their lines fall" (before: u8, between: u8) {
+  have = List.filled_by(before, n => "rock {n}") + ore
+  steps = workshop() + List.filled_by(between, n => step([], "pebble {n}", n % 10))
+  measure = each(Measure.all)
+  expect blades(steps, have, measure) == blades(workshop(), ore, measure)
+}
