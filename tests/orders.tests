@@ -106,6 +106,17 @@ test "an order is too costly just when it can all be made, and its total reaches
   expect blocked(smithy(), ore, [(most, "coal"), (1, "coal"), (1, "crown")]).items == ["crown"]
 }
 
+test "a failure blames what was asked for, whether that's an order or one target" {
+  steps = [step([], "coal", 2), step([(1 << 62, "coal")], "heap", 0)]
+  message = "the cheapest way to make what was asked for costs 9223372036854775807 or more"
+
+  var messages = List<Text>()
+  _ = plan(steps, [], [(1 << 62, "coal")], :sum) catch TooCostly(why) { messages.push("{why}") }
+  _ = cheapest.find_counted(steps, [], "heap", :sum) catch TooCostly(why) { messages.push("{why}") }
+  expect messages == [message, message]
+  expect plan(steps, [], [((1 << 62) - 1, "coal")], :sum).cost == cost_limit - 1
+}
+
 test "one ordered item that's too costly fails the order under either measure" {
   steps = [step([], "gem", cost_limit), step([], "coal", 2)]
   expect plan(steps, ore, [(1, "gem"), (1, "coal")], each(Measure.all)) fails TooCostly {}
