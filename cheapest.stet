@@ -118,7 +118,7 @@ pub data TooCostly {}
 
 TooCostly is Shown {
   fn text(self) -> Text {
-    "the cheapest way to make the target costs {cost_limit} or more"
+    "the cheapest way to make what was asked for costs {cost_limit} or more"
   }
 }
 

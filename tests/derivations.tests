@@ -127,7 +127,8 @@ test "a cost that's too large to count fails, and isn't mistaken for a blocked t
   expect derive(doubling(200), "200", :max).cost == 1
 }
 
-expect "{TooCostly {}}" == "the cheapest way to make the target costs 9223372036854775807 or more"
+expect "{TooCostly {}}"
+  == "the cheapest way to make what was asked for costs 9223372036854775807 or more"
 
 test "a cost just under the limit is exact" {
   steps = [step([], "gem", cost_limit - 2), step(["gem"], "ring", 1), step(["gem"], "crown", 2)]
