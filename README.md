@@ -177,7 +177,7 @@ The compiler also checks that these calls use no clock, random numbers or other 
 
 For a type of item other than Text or Int, the code is the same, but these rules aren't proved.
 
-Your program's release repeats some of the package's inner proofs for your type of item, which can add ten seconds the first time.
+Your program's release repeats some of the package's inner proofs for your type of item, which usually adds ten to twenty seconds the first time. It can take a minute or two if the item has a part with just one value, such as `()`.
 
 To rely on one of the rules above for your own items, claim it on a function of yours that makes the call, as test/strict_importer.sh does. Your program can also say `must terminate` and `must not panic`.
 
@@ -190,6 +190,7 @@ To rely on one of the rules above for your own items, claim it on a function of 
 - The speed, on a million steps or inputs in fourteen shapes, seven of them with amounts (test/large.stet). Each has to give the right answer within 30 seconds.
 - A comparison's time goes with one search and its answer, among many unrelated items (test/clutter.stet).
 - A program that imports the package can be released, with items of Text or of its own type, and the examples above print what this page says (test/importer.sh). So can one that has `must` lines, and claims of its own (test/strict_importer.sh).
+- A program with both `must` lines can be released with other types of item, and gets the right answers. That's tried with checked names and ids, dates and Bool (test/*_items.sh), and with such parts in each sort of container (slow/item_types.sh).
 - A program from before there were amounts still builds, with its own proofs, and gets the same answers (test/old_importer.sh).
 
 The tests also check thousands of answers, plans and comparisons, with their ties and their order, against a model that tries every derivation. It shares no definitions with the claims.

@@ -1,7 +1,8 @@
 # Reviews
+Both bugs below are fixed, as are the quibbles and the slow comparisons. The owner has settled the other two questions as they stood (NOTES.md).
 
 ## 2027-01-07, a second review, at 04c92ac
-One new bug, which refuses a release. No wrong answer and no panic. The bug and the questions in the review below are still open.
+One new bug, which refuses a release. No wrong answer and no panic.
 
 ### Bug: `must not panic` and `must terminate` can't be used with a checked name as the item
 Add the package to an empty tool, and run `stet release` on this:

@@ -131,3 +131,13 @@ test "unrelated items change no entry, wherever their lines fall" (before: u8, b
   measure = each(Measure.all)
   expect blades(steps, have, measure) == blades(workshop(), ore, measure)
 }
+
+test "a target in hand can't be used, directly or by way of another item" {
+  steps = [
+    step([(1, "blade")], "blade", 1),
+    step([(1, "blade")], "bar", 1),
+    step([(1, "bar")], "blade", 3),
+  ]
+
+  expect listed(blades(steps, ["blade"], :sum)) == "0 unusable, 2 unusable"
+}
