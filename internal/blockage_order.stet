@@ -219,14 +219,19 @@ proof fn earlier_is_within<Item: Key + Copy + Owned>(
         )
       }
 
-      // One of those steps lacks the first item. Don't prune the rest, which Bool items need.
+      // Those steps want the second item.
       prove is_wanted_for(second, targets, blocked, user + 1)
+
+      // So one of them lacks the first, which was wanted before it.
       prove is_wanted_for(first, targets, blocked, user + 1)
+
+      // Text and Int items get by without this step, but Bool items don't.
       prove every other in 0..user + 1 {
         if blocked[other].missing.has(first) {
           problem.is_within(targets, blocked, distance, first)
         }
       } by {
+        // That step's output is nearer, by the induction above.
         is_one_step_on(problem, targets, blocked, distance, other, first)
       }
     }

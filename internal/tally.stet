@@ -85,6 +85,8 @@ fn count_lines<Item: Key + Copy + Owned>(
 
     step = lines[at].step else continue
     runs = counts[at]
+
+    // The line is ordered, or supplies a later one that has been counted.
     prove runs >= 1
     add_uses(edit counts, lines[at].sources, step_amounts(problem, step), runs)
     proof if is_by_item {

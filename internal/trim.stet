@@ -174,7 +174,6 @@ proof fn are_copies<Item: Key + Copy + Owned>(
     }
   } by {
     prove is_wanted(lines, roots, origins, source)
-    prove origins.any(position => position == source)
   }
 
   prove every to in 0..kept.size {
