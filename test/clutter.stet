@@ -95,7 +95,7 @@ fn check_growth(kind: Clutter, needs: Needs) {
   few = ways_that_need(needs, 100)
 
   start = Clock.monotonic()
-  is_searched = cheapest.find_counted(steps, have, Int.max_value(), :sum) is :blocked(_)
+  is_searched = cheapest.plan(steps, have, [Quantity(Int.max_value(), 1)], :sum) is :blocked(_)
   var entries = 0
   for _ in 0..ways / 100 { entries += cheapest.compare(few, [0], prize, :sum).size }
   fair = Clock.monotonic() - start
