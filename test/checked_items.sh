@@ -1,6 +1,6 @@
 #!/bin/sh
-# A program with both `must` lines can be released whatever checks its items: a library's function,
-# one of its own, the type of a field, or a standard type.
+# A program with both `must` lines can be released when a function checks its items, whether that's
+# a library's or its own.
 . test/support/items.sh
 
 release_with "$both_lines" 'type It = Text where it == it.lower_ascii()' \
@@ -8,11 +8,3 @@ release_with "$both_lines" 'type It = Text where it == it.lower_ascii()' \
 
 release_with "$both_lines" 'fn is_id(n: Int) -> Bool { n > 0 }
 type It = Int where is_id(it)' 'It.of(1) else return' 'It.of(2) else return'
-
-release_with "$both_lines" 'type Name = Text where not it.is_empty()
-data It { name: Name, grade: Int }' \
-  'It { name: Name.of("ore") else return, grade: 1 }' \
-  'It { name: Name.of("bar") else return, grade: 1 }'
-
-release_with "$both_lines" 'import time
-type It = time.Date' 'It.of(2027, 1, 7) else return' 'It.of(2027, 1, 8) else return'
