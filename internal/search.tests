@@ -1,6 +1,4 @@
-fn step(take inputs: List<Text>, output: Str, cost: Cost) -> Step<Text> {
-  Step { inputs, output, cost }
-}
+import ../tests/helpers { step }
 
 fn settled(steps: [Step<Text>], targets: [Text], measure: Measure) -> Text {
   have: List<Text> = ["a"]

@@ -1,5 +1,6 @@
 import cheapest { CountedStep, Derivation, Line, Measure, Step, TooCostly, cost_limit }
-import ./smithy { ore, smithy, step }
+import ./helpers { counted_step }
+import ./smithy { ore, smithy }
 
 fn derive(steps: [CountedStep<Text>], target: Text, measure: Measure) -> Derivation<Text> {
   :made(derivation) = cheapest.find_counted(steps, ore, target, measure) else panic("it's blocked")
@@ -24,7 +25,7 @@ test "the amounts of an input that's listed twice add up, and it has two sources
 }
 
 test "a missing input is reported once, whatever its amounts" {
-  steps = [step([(5_000, "gem"), (2, "ore"), (7, "gem")], "crown", 1)]
+  steps = [counted_step([(5_000, "gem"), (2, "ore"), (7, "gem")], "crown", 1)]
   expect cheapest.find_counted(steps, ore, "crown", each(Measure.all)) is :blocked(found)
     and found.steps.map(blocked => blocked.missing.join(" ")) == ["gem"]
 }
@@ -32,10 +33,10 @@ test "a missing input is reported once, whatever its amounts" {
 test "an amount can make a target too costly, but not if its input is free" {
   most = Int.max_value()
   steps = [
-    step([], "coal", 1),
-    step([(most - 1, "coal"), (most, "ore"), (most, "ore")], "heap", 0),
-    step([(most, "coal")], "hill", 0),
-    step([(most, "heap")], "mountain", 0),
+    counted_step([], "coal", 1),
+    counted_step([(most - 1, "coal"), (most, "ore"), (most, "ore")], "heap", 0),
+    counted_step([(most, "coal")], "hill", 0),
+    counted_step([(most, "heap")], "mountain", 0),
   ]
 
   expect derive(steps, "heap", :sum).cost == cost_limit - 1
@@ -45,5 +46,5 @@ test "an amount can make a target too costly, but not if its input is free" {
 
 test "a plain step can be turned into a counted one" {
   expect Step<Text> { inputs: ["bar", "ore", "bar"], output: "blade", cost: 3 }.counted()
-    == step([(1, "bar"), (1, "ore"), (1, "bar")], "blade", 3)
+    == counted_step([(1, "bar"), (1, "ore"), (1, "bar")], "blade", 3)
 }

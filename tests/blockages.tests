@@ -1,6 +1,5 @@
 import cheapest { Blockage, Measure, Step, cost_limit }
-
-fn step(take inputs: List<Text>, output: Str) -> Step<Text> { Step { inputs, output, cost: 1 } }
+import ./helpers { listed, step }
 
 fn blockage(steps: [Step<Text>], target: Text) -> Blockage<Text> {
   have: List<Text> = ["ore"]
@@ -9,10 +8,6 @@ fn blockage(steps: [Step<Text>], target: Text) -> Blockage<Text> {
   }
 
   found
-}
-
-fn listed(found: Blockage<Text>) -> Text {
-  found.steps.map(blocked => "{blocked.step}: {blocked.missing.join(" ")}").join(", ")
 }
 
 test "a target that no step makes is its own dead end" {

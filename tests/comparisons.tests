@@ -1,14 +1,15 @@
 import cheapest { CountedStep, Derivation, Line, Measure, Way, cost_limit }
-import ./smithy { ore, step }
+import ./helpers { counted_step }
+import ./smithy { ore }
 
 fn workshop() -> List<CountedStep<Text>> {
   [
-    step([(2, "ore"), (1, "coal")], "bar", 5),
-    step([], "coal", 2),
-    step([(3, "bar")], "blade", 3),
-    step([], "blade", 15),
-    step([(1, "meteorite")], "blade", 1),
-    step([(1, "bar"), (4, "coal")], "blade", 9),
+    counted_step([(2, "ore"), (1, "coal")], "bar", 5),
+    counted_step([], "coal", 2),
+    counted_step([(3, "bar")], "blade", 3),
+    counted_step([], "blade", 15),
+    counted_step([(1, "meteorite")], "blade", 1),
+    counted_step([(1, "bar"), (4, "coal")], "blade", 9),
   ]
 }
 
@@ -18,7 +19,7 @@ fn blades(steps: [CountedStep<Text>], have: [Text], measure: Measure) -> List<Wa
   cheapest.compare(steps, have, "blade", measure)
 }
 
-fn listed(ways: [Way<Text>]) -> Text {
+fn ranking(ways: [Way<Text>]) -> Text {
   ways
     .map(way => match way.outcome {
       :made(derivation) => "{way.step} at {derivation.cost}"
@@ -35,7 +36,7 @@ fn lines(way: Way<Text>) -> List<Line<Text>> {
 
 test "each step that makes the target has an entry, with its cheapest derivation" {
   ways = blades(workshop(), ore, :sum)
-  expect listed(ways) == "3 at 15, 2 at 24, 5 at 24, 4 unusable"
+  expect ranking(ways) == "3 at 15, 2 at 24, 5 at 24, 4 unusable"
   expect lines(ways[0]) == [Line<Text> { item: "blade", cost: 15, step: 3, sources: [] }]
 
   bar: List<Line<Text>> = [
@@ -49,11 +50,11 @@ test "each step that makes the target has an entry, with its cheapest derivation
 }
 
 test "the maximum can put the steps in another order" {
-  expect listed(blades(workshop(), ore, :max)) == "2 at 10, 3 at 15, 5 at 16, 4 unusable"
+  expect ranking(blades(workshop(), ore, :max)) == "2 at 10, 3 at 15, 5 at 16, 4 unusable"
 }
 
 test "the steps that lack an input come last, in the list's order" {
-  expect listed(blades(workshop(), [], :sum)) == "3 at 15, 2 unusable, 4 unusable, 5 unusable"
+  expect ranking(blades(workshop(), [], :sum)) == "3 at 15, 2 unusable, 4 unusable, 5 unusable"
 }
 
 test "a target that's in hand is compared all the same, but find_counted doesn't make it" {
@@ -69,75 +70,79 @@ test "a target that no step makes has no entries" {
 }
 
 test "a step is too costly just when its cost reaches the limit" {
-  steps = workshop() + [step([(1 << 62, "coal")], "blade", 0)]
-  expect listed(blades(steps, ore, :sum)) == "3 at 15, 2 at 24, 5 at 24, 4 unusable, 6 too costly"
-  expect listed(blades(steps, ore, :max)) == "6 at 2, 2 at 10, 3 at 15, 5 at 16, 4 unusable"
+  steps = workshop() + [counted_step([(1 << 62, "coal")], "blade", 0)]
+  expect ranking(blades(steps, ore, :sum)) == "3 at 15, 2 at 24, 5 at 24, 4 unusable, 6 too costly"
+  expect ranking(blades(steps, ore, :max)) == "6 at 2, 2 at 10, 3 at 15, 5 at 16, 4 unusable"
 
-  just_under = workshop() + [step([((1 << 62) - 1, "coal")], "blade", 0)]
-  expect listed(blades(just_under, ore, :sum))
+  just_under = workshop() + [counted_step([((1 << 62) - 1, "coal")], "blade", 0)]
+  expect ranking(blades(just_under, ore, :sum))
     == "3 at 15, 2 at 24, 5 at 24, 6 at {cost_limit - 1}, 4 unusable"
 }
 
 test "both kinds of mark share the list's order, and a missing input outweighs a costly one" {
   steps = [
-    step([], "blade", cost_limit),
-    step([(1, "gem"), (1, "meteorite")], "blade", 0),
-    step([(1, "gem")], "blade", 0),
-    step([], "gem", cost_limit),
-    step([], "blade", 1),
+    counted_step([], "blade", cost_limit),
+    counted_step([(1, "gem"), (1, "meteorite")], "blade", 0),
+    counted_step([(1, "gem")], "blade", 0),
+    counted_step([], "gem", cost_limit),
+    counted_step([], "blade", 1),
   ]
 
-  expect listed(blades(steps, ore, each(Measure.all)))
+  expect ranking(blades(steps, ore, each(Measure.all)))
     == "4 at 1, 0 too costly, 1 unusable, 2 too costly"
 }
 
 test "a step that needs the target is unusable, even if the target is in hand" {
   steps = [
-    step([(1, "blade")], "blade", 0),
-    step([(1, "scrap")], "blade", 0),
-    step([(1, "blade")], "scrap", 0),
-    step([], "blade", 15),
+    counted_step([(1, "blade")], "blade", 0),
+    counted_step([(1, "scrap")], "blade", 0),
+    counted_step([(1, "blade")], "scrap", 0),
+    counted_step([], "blade", 15),
   ]
 
   measure = each(Measure.all)
-  expect listed(blades(steps, each(ore, ore_and_blade), measure))
+  expect ranking(blades(steps, each(ore, ore_and_blade), measure))
     == "3 at 15, 0 unusable, 1 unusable"
-  expect listed(blades(steps, ["scrap"], measure)) == "1 at 0, 3 at 15, 0 unusable"
+  expect ranking(blades(steps, ["scrap"], measure)) == "1 at 0, 3 at 15, 0 unusable"
 }
 
 test "an input that's cheapest to make from the target is made in a dearer way" {
   steps = [
-    step([], "blade", 1),
-    step([(1, "blade")], "bar", 1),
-    step([(1, "ore")], "bar", 50),
-    step([(1, "bar")], "blade", 3),
+    counted_step([], "blade", 1),
+    counted_step([(1, "blade")], "bar", 1),
+    counted_step([(1, "ore")], "bar", 50),
+    counted_step([(1, "bar")], "blade", 3),
   ]
 
   ways = blades(steps, each(ore, ore_and_blade), each(Measure.all))
-  expect listed(ways) == "0 at 1, 3 at 53"
+  expect ranking(ways) == "0 at 1, 3 at 53"
   expect lines(ways[1]).map(line => line.item) == ["ore", "bar", "blade"]
 }
 
 test "a tie goes to the step that's listed first, even a free one that find_counted passes over" {
-  steps = [step([(1, "bar")], "blade", 0), step([], "blade", 5), step([], "bar", 5)]
-  expect listed(blades(steps, ore, :sum)) == "0 at 5, 1 at 5"
+  steps = [
+    counted_step([(1, "bar")], "blade", 0),
+    counted_step([], "blade", 5),
+    counted_step([], "bar", 5),
+  ]
+  expect ranking(blades(steps, ore, :sum)) == "0 at 5, 1 at 5"
   expect cheapest.find_counted(steps, ore, "blade", :sum) is :made(derivation)
     and derivation.lines.last()?.step == 1
 }
 
 test "unrelated items change no entry, wherever their lines fall" (before: u8, between: u8) {
   have = List.filled_by(before, n => "rock {n}") + ore
-  steps = workshop() + List.filled_by(between, n => step([], "pebble {n}", n % 10))
+  steps = workshop() + List.filled_by(between, n => counted_step([], "pebble {n}", n % 10))
   measure = each(Measure.all)
   expect blades(steps, have, measure) == blades(workshop(), ore, measure)
 }
 
 test "a target in hand can't be used, directly or by way of another item" {
   steps = [
-    step([(1, "blade")], "blade", 1),
-    step([(1, "blade")], "bar", 1),
-    step([(1, "bar")], "blade", 3),
+    counted_step([(1, "blade")], "blade", 1),
+    counted_step([(1, "blade")], "bar", 1),
+    counted_step([(1, "bar")], "blade", 3),
   ]
 
-  expect listed(blades(steps, ["blade"], :sum)) == "0 unusable, 2 unusable"
+  expect ranking(blades(steps, ["blade"], :sum)) == "0 unusable, 2 unusable"
 }

@@ -1,8 +1,5 @@
-import cheapest { Cost, Derivation, Line, Measure, Step, TooCostly, cost_limit }
-
-fn step(take inputs: List<Text>, output: Str, cost: Cost) -> Step<Text> {
-  Step { inputs, output, cost }
-}
+import cheapest { Derivation, Line, Measure, Step, TooCostly, cost_limit }
+import ./helpers { step }
 
 fn derive(steps: [Step<Text>], target: Text, measure: Measure) -> Derivation<Text> {
   have: List<Text> = ["unused", "ore", "ore"]

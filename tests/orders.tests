@@ -1,7 +1,8 @@
 import cheapest {
   Amount, BlockedOrder, CountedStep, Measure, Plan, PlanLine, TooCostly, amount_limit, cost_limit,
 }
-import ./smithy { ore, quantities, smithy, step }
+import ./helpers { counted_step, listed, quantities }
+import ./smithy { ore, smithy }
 
 type Order = [(Amount, Str)]
 
@@ -26,12 +27,6 @@ fn amounts(found: Plan<Text>) -> Text {
     } else {
       "too many {line.item}"
     })
-    .join(", ")
-}
-
-fn listed(found: BlockedOrder<Text>) -> Text {
-  found.blockage.steps
-    .map(each_step => "{each_step.step}: {each_step.missing.join(" ")}")
     .join(", ")
 }
 
@@ -79,19 +74,19 @@ test "an empty order has no lines, and costs nothing" {
 test "a blocked order lists what can't be made, with one blockage" {
   found = blocked(smithy(), [], [(1, "shield"), (3, "blade"), (2, "crown"), (1, "shield")])
   expect found.items == ["shield", "crown"]
-  expect listed(found) == "3: bar, 0: ore"
+  expect listed(found.blockage) == "3: bar, 0: ore"
   expect found.blockage.dead_ends == ["crown", "ore"]
 }
 
 test "a blockage counts from whichever blocked item is closest" {
   steps = [
-    step([(1, "flux")], "steel", 1),
-    step([(1, "steel"), (1, "hide")], "blade", 1),
-    step([(1, "blade")], "sword", 1),
+    counted_step([(1, "flux")], "steel", 1),
+    counted_step([(1, "steel"), (1, "hide")], "blade", 1),
+    counted_step([(1, "blade")], "sword", 1),
   ]
 
   found = blocked(steps, [], [(1, "sword"), (1, "steel")])
-  expect listed(found) == "2: blade, 0: flux, 1: steel hide"
+  expect listed(found.blockage) == "2: blade, 0: flux, 1: steel hide"
   expect found.blockage.dead_ends == ["flux", "hide"]
 }
 
@@ -107,7 +102,7 @@ test "an order is too costly just when it can all be made, and its total reaches
 }
 
 test "a failure blames what was asked for, whether that's an order or one target" {
-  steps = [step([], "coal", 2), step([(1 << 62, "coal")], "heap", 0)]
+  steps = [counted_step([], "coal", 2), counted_step([(1 << 62, "coal")], "heap", 0)]
   message = "the cheapest way to make what was asked for costs 9223372036854775807 or more"
 
   var messages = List<Text>()
@@ -118,14 +113,17 @@ test "a failure blames what was asked for, whether that's an order or one target
 }
 
 test "one ordered item that's too costly fails the order under either measure" {
-  steps = [step([], "gem", cost_limit), step([], "coal", 2)]
+  steps = [counted_step([], "gem", cost_limit), counted_step([], "coal", 2)]
   expect plan(steps, ore, [(1, "gem"), (1, "coal")], each(Measure.all)) fails TooCostly {}
   expect plan(steps, ore, [(1, "coal")], each(Measure.all)).cost == 2
   expect blocked(steps, ore, [(1, "gem"), (1, "crown")]).items == ["crown"]
 }
 
 test "an amount that's too many to count is marked, and the others are exact" {
-  steps = [step([(1 << 40, "sand")], "glass", 0), step([(1 << 40, "glass")], "dome", 1)]
+  steps = [
+    counted_step([(1 << 40, "sand")], "glass", 0),
+    counted_step([(1 << 40, "glass")], "dome", 1),
+  ]
   found = plan(steps, ["sand"], [(1, "dome")], each(Measure.all))
   expect found.cost == 1 and amounts(found) == "too many sand, {1 << 40} glass, 1 dome"
 }
@@ -138,7 +136,11 @@ test "an amount is exact until it reaches the limit" {
 }
 
 test "items that come from each other are made from the one that can be bought" {
-  steps = [step([(1, "block")], "ingot", 0), step([(9, "ingot")], "block", 0), step([], "ingot", 4)]
+  steps = [
+    counted_step([(1, "block")], "ingot", 0),
+    counted_step([(9, "ingot")], "block", 0),
+    counted_step([], "ingot", 4),
+  ]
   expect plan(steps, [], [(2, "block"), (5, "ingot")], :sum) == Plan<Text> {
     cost: 92,
     lines: [
