@@ -63,3 +63,14 @@ test "an input that's too costly to count isn't missing" {
 
   expect listed(blockage(steps, "crown")) == "2: gold"
 }
+
+test "the empty text is an item like any other, and a capital letter makes a different item" {
+  steps = [step([""], "bar"), step(["Bar"], "blade")]
+  have: List<Text> = [""]
+  expect cheapest.find(steps, have, "bar", :sum) is :made(bar)
+    and bar.cost == 1
+    and bar.lines.size == 2
+  expect cheapest.find(steps, have, "blade", :sum) is :blocked(found)
+    and listed(found) == "1: Bar"
+    and found.dead_ends == ["Bar"]
+}

@@ -146,3 +146,22 @@ test "a target in hand can't be used, directly or by way of another item" {
 
   expect ranking(blades(steps, ["blade"], :sum)) == "0 unusable, 2 unusable"
 }
+
+test "a step that lists an input twice is charged for both amounts, from one line" {
+  steps = [counted_step([], "bar", 7), counted_step([(2, "bar"), (3, "bar")], "blade", 3)]
+  expect ranking(blades(steps, [], :sum)) == "1 at 38"
+  expect ranking(blades(steps, [], :max)) == "1 at 10"
+  expect lines(blades(steps, [], each(Measure.all))[0]).map(line => line.sources) == [[], [0, 0]]
+}
+
+test "a step just under the limit comes first, but steps that are over it keep the list's order" {
+  steps = [
+    counted_step([], "gem", cost_limit - 2),
+    counted_step([(5, "gem")], "crown", 2),
+    counted_step([(5, "gem")], "crown", 1),
+  ]
+
+  expect ranking(cheapest.compare(steps, [], "crown", :max))
+    == "2 at 9223372036854775806, 1 too costly"
+  expect ranking(cheapest.compare(steps, [], "crown", :sum)) == "1 too costly, 2 too costly"
+}

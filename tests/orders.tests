@@ -1,5 +1,6 @@
 import cheapest {
-  Amount, BlockedOrder, CountedStep, Measure, Plan, PlanLine, TooCostly, amount_limit, cost_limit,
+  Amount, BlockedOrder, CountedStep, Measure, Plan, PlanLine, TooCostly, Way, amount_limit,
+  cost_limit,
 }
 import ./helpers { counted_step, listed, quantities }
 import ./smithy { ore, smithy }
@@ -148,4 +149,47 @@ test "items that come from each other are made from the one that can be bought" 
       PlanLine { item: "block", cost: 36, step: 1, sources: [0], amount: :exactly(2) },
     ],
   }
+}
+
+test "ordered items that only come from each other are blocked, with no dead end" {
+  steps = [counted_step([(1, "egg")], "hen", 1), counted_step([(1, "hen")], "egg", 1)]
+  found = blocked(steps, ore, [(3, "egg"), (5, "ore"), (2, "hen")])
+  expect found.items == ["egg", "hen"]
+  expect listed(found.blockage) == "1: hen, 0: egg"
+  expect found.blockage.dead_ends.is_empty()
+}
+
+test "a free step is taken in a tie just if its input is settled first" {
+  from_rod = counted_step([(1, "rod")], "bar", 0)
+  buy_bar = counted_step([], "bar", 5)
+  buy_rod = counted_step([], "rod", 5)
+  order: Order = [(1, "rod"), (2, "bar")]
+  expect plan([from_rod, buy_bar, buy_rod], [], order, :sum) == Plan<Text> {
+    cost: 15,
+    lines: [
+      PlanLine { item: "bar", cost: 5, step: 1, sources: [], amount: :exactly(2) },
+      PlanLine { item: "rod", cost: 5, step: 2, sources: [], amount: :exactly(1) },
+    ],
+  }
+
+  expect plan([from_rod, buy_rod, buy_bar], [], order, :sum) == Plan<Text> {
+    cost: 15,
+    lines: [
+      PlanLine { item: "rod", cost: 5, step: 1, sources: [], amount: :exactly(3) },
+      PlanLine { item: "bar", cost: 5, step: 0, sources: [0], amount: :exactly(2) },
+    ],
+  }
+}
+
+test "what's in hand comes in the order that it's first listed, whichever call is made" {
+  steps = [counted_step([(2, "ore"), (1, "coal")], "bar", 5)]
+  have: List<Text> = ["coal", "ore", "coal"]
+  :made(bar) = cheapest.find_counted(steps, have, "bar", :sum) else panic("it's blocked")
+  expect bar.lines.map(line => line.item) == ["coal", "ore", "bar"]
+  expect bar.lines[2].sources == [1, 0]
+  expect cheapest.compare(steps, have, "bar", :sum) == [Way<Text> { step: 0, outcome: :made(bar) }]
+
+  found = plan(steps, have, [(3, "bar")], :sum)
+  expect found.cost == 15 and amounts(found) == "3 coal, 6 ore, 3 bar"
+  expect found.lines.map(line => line.step) == [none, none, 0]
 }
