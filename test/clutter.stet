@@ -1,5 +1,6 @@
 // Checks that a comparison isn't slowed by the items that its entries don't use.
 import cheapest { CountedStep, Derivation, Line, Quantity, Way }
+import ./support/timing { judge, timed }
 
 const ways = 100_000
 const clutter = 1_000_000
@@ -7,20 +8,13 @@ const clutter = 1_000_000
 // The parts are numbered from 0, and the unrelated items are below the prize.
 const prize = -1
 
-data WrongAnswer { shape: Text }
-data TooSlow { shape: Text }
-
 fn unrelated() -> List<Int> { List.filled_by(clutter, n => prize - 1 - n) }
 
 // Each takes well under a second. The limit leaves room for a slow or busy machine.
 fn check(shape: Str, steps: [CountedStep<Int>], expected: [Way<Int>]) {
   have = unrelated()
-  start = Clock.monotonic()
-  found = cheapest.compare(steps, have, prize, :sum)
-  elapsed = Clock.monotonic() - start
-  Console.print("{shape}: {elapsed}")
-  if found != expected { fail WrongAnswer { shape } }
-  if elapsed > 10s { fail TooSlow { shape } }
+  (found, elapsed) = timed(() => cheapest.compare(steps, have, prize, :sum))
+  judge(shape, found == expected, elapsed, 10s)
 }
 
 fn check_bought() {
@@ -94,17 +88,17 @@ fn check_growth(kind: Clutter, needs: Needs) {
   (steps, have) = with_clutter(kind, ways_that_need(needs, ways))
   few = ways_that_need(needs, 100)
 
-  start = Clock.monotonic()
-  is_searched = cheapest.plan(steps, have, [Quantity(Int.max_value(), 1)], :sum) is :blocked(_)
-  var entries = 0
-  for _ in 0..ways / 100 { entries += cheapest.compare(few, [0], prize, :sum).size }
-  fair = Clock.monotonic() - start
+  unmade = [Quantity(Int.max_value(), 1)]
+  (is_searched, search_time) = timed(() => cheapest.plan(steps, have, unmade, :sum) is :blocked(_))
+  (entries, entries_time) = timed(() => {
+    var count = 0
+    for _ in 0..ways / 100 { count += cheapest.compare(few, [0], prize, :sum).size }
+    count
+  })
 
-  found = cheapest.compare(steps, have, prize, :sum)
-  elapsed = Clock.monotonic() - start - fair
-  Console.print("{shape}: {elapsed}, where {fair} is fair")
-  if not is_searched or found.size != entries { fail WrongAnswer { shape } }
-  if elapsed > fair * 5 + 2s { fail TooSlow { shape } }
+  fair = search_time + entries_time
+  (found, elapsed) = timed(() => cheapest.compare(steps, have, prize, :sum))
+  judge(shape, is_searched and found.size == entries, elapsed, fair * 5 + 2s)
 }
 
 fn main() {

@@ -1,30 +1,29 @@
 // Runs the package on a million steps, in the shapes that would show a quadratic loop or a deep
 // recursion, and checks each answer and how long it takes.
-import cheapest { CountedStep, Measure, Quantity, Step }
+import cheapest { CountedStep, Measure, Outcome, Quantity, Step, TooCostly }
 import random
+import ./support/timing { judge, timed }
 
 const size = 1_000_000
 
 // The slowest shape takes a second or two. This leaves room for a slow or busy machine.
 const time_limit = 30s
 
-data WrongAnswer { shape: Text, answer: Text }
-data TooSlow { shape: Text }
+// Times a call that describes its answer, and compares that with what's expected.
+fn check_call(shape: Str, expected: Str, call: fn() -> Text fails TooCostly) {
+  (answer, elapsed) = timed(() => call())
+  judge("{shape}: {answer}", answer == expected, elapsed, time_limit)
+}
 
-fn check(shape: Str, steps: [Step<Int>], have: [Int], measure: Measure, expected: Str) {
-  start = Clock.monotonic()
-  answer = match cheapest.find(steps, have, size, measure) {
+fn summary(outcome: Outcome<Int>) -> Text {
+  match outcome {
     :made(derivation) => "costs {derivation.cost}"
     :blocked(blockage) => "{blockage.steps.size} blocked, {blockage.dead_ends.size} dead ends"
   }
-
-  report(shape, answer, expected, Clock.monotonic() - start)
 }
 
-fn report(shape: Str, answer: Str, expected: Str, elapsed: Duration) {
-  Console.print("{shape}: {answer}, in {elapsed}")
-  if answer != expected { fail WrongAnswer { shape, answer } }
-  if elapsed > time_limit { fail TooSlow { shape } }
+fn check(shape: Str, steps: [Step<Int>], have: [Int], measure: Measure, expected: Str) {
+  check_call(shape, expected, () => summary(cheapest.find(steps, have, size, measure)))
 }
 
 // Each item needs two of the one before, and the steps are listed last to first.
@@ -84,8 +83,7 @@ fn check_order(
   expected: Str,
   amount_of: fn(Int) -> Int?,
 ) {
-  start = Clock.monotonic()
-  answer = match cheapest.plan(steps, have, order, measure) {
+  check_call(shape, expected, () => match cheapest.plan(steps, have, order, measure) {
     :planned(plan) => {
       right = plan.lines.count(line => match line.amount {
         :exactly(n) => amount_of(line.item) == n
@@ -95,9 +93,7 @@ fn check_order(
       "costs {plan.cost}, {right} of {plan.lines.size} amounts right"
     }
     :blocked(found) => "{found.items.size} items and {found.blockage.steps.size} steps blocked"
-  }
-
-  report(shape, answer, expected, Clock.monotonic() - start)
+  })
 }
 
 // Each item is made from the one before, and every one of them is ordered.
@@ -135,9 +131,9 @@ fn check_huge_amounts() {
     else => none
   })
 
-  start = Clock.monotonic()
-  is_made = cheapest.find_counted(steps, [0], size, :max) is :made(made) and made.cost == size
-  report("one target with huge amounts", "{is_made}", "true", Clock.monotonic() - start)
+  check_call("one target with huge amounts", "costs {size}", () => {
+    summary(cheapest.find_counted(steps, [0], size, :max))
+  })
 }
 
 // One step lists the same input a million times, and the order lists its output as often.
@@ -158,15 +154,16 @@ fn check_repeats() {
 
 // The target is -1. `expected` has the number of entries, and the first three of them.
 fn check_comparison(shape: Str, steps: [CountedStep<Int>], have: [Int], expected: Str) {
-  start = Clock.monotonic()
-  ways = cheapest.compare(steps, have, -1, :sum)
-  first = ways.first_items(3).map(way => match way.outcome {
-    :made(made) => "{way.step} at {made.cost} in {made.lines.size} lines"
-    :too_costly => "{way.step} too costly"
-    :unusable => "{way.step} unusable"
-  })
+  check_call(shape, expected, () => {
+    ways = cheapest.compare(steps, have, -1, :sum)
+    first = ways.first_items(3).map(way => match way.outcome {
+      :made(made) => "{way.step} at {made.cost} in {made.lines.size} lines"
+      :too_costly => "{way.step} too costly"
+      :unusable => "{way.step} unusable"
+    })
 
-  report(shape, "{ways.size} ways: {first.join(", ")}", expected, Clock.monotonic() - start)
+    "{ways.size} ways: {first.join(", ")}"
+  })
 }
 
 // A prize is made from the end of a chain, from near its start, or from its first link.
