@@ -1,21 +1,7 @@
 #!/bin/sh
 # Does what a user would: adds the package to a new program, releases that, and runs it. The
 # package's own gate can pass while an importer's release is refused, since that proves other things.
-set -eu
-
-package=$PWD
-scratch=$(mktemp -d)
-trap 'rm -rf "$scratch"' EXIT
-stet new "$scratch/app" tool empty
-cd "$scratch/app"
-stet add "$package" local/cheapest
-
-# Releases src/main.stet, and compares what it prints with the first argument.
-expect_output() {
-  stet release
-  out/main >"$scratch/printed"
-  printf '%s\n' "$1" | diff -u - "$scratch/printed"
-}
+. test/support/scratch.sh
 
 # Prints the README's first example, or the one whose number is given.
 readme_example() {

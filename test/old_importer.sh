@@ -1,14 +1,7 @@
 #!/bin/sh
 # A program that was written before there were amounts or orders still builds, and gets the same
 # answers. This one does what a new field, case or type parameter would break.
-set -eu
-
-package=$PWD
-scratch=$(mktemp -d)
-trap 'rm -rf "$scratch"' EXIT
-stet new "$scratch/app" tool empty
-cd "$scratch/app"
-stet add "$package" local/cheapest
+. test/support/scratch.sh
 
 cat >src/main.stet <<'END'
 import local/cheapest { Blockage, Derivation, Line, Outcome, Step, TooCostly }
@@ -44,11 +37,7 @@ fn main() {
   show(cheapest.find([], have, "bar", :max))
 }
 END
-stet release
-out/main >"$scratch/printed"
-diff -u - "$scratch/printed" <<'END'
-2 bar 5
+expect_output "2 bar 5
 ore at 0 of 5, by -1 from []
 bar at 5 of 5, by 0 from [0, 0]
-0 bar
-END
+0 bar"

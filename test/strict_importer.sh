@@ -2,14 +2,7 @@
 # A program can rely on all that the package promises, with its own type of item. This one has every
 # `must` line about proofs, and claims of its own that only follow from those on `find`. Its release
 # proves them again, and accepts less than the package's own gate does.
-set -eu
-
-package=$PWD
-scratch=$(mktemp -d)
-trap 'rm -rf "$scratch"' EXIT
-stet new "$scratch/app" tool empty
-cd "$scratch/app"
-stet add "$package" local/cheapest
+. test/support/scratch.sh
 
 cat >src/main.stet <<'END'
 must not panic
@@ -54,8 +47,7 @@ fn main() {
   }
 }
 END
-stet release
-test "$(out/main)" = "made in 3"
+expect_output "made in 3"
 
 # The same goes for amounts, orders and comparisons.
 cat >src/main.stet <<'END'
@@ -117,5 +109,4 @@ fn main() {
   }
 }
 END
-stet release
-test "$(out/main)" = "one in 3, five in 15, 1 way"
+expect_output "one in 3, five in 15, 1 way"

@@ -1,13 +1,5 @@
-# For the scripts that release a program with items of its own. Each reads this in with `.`, from the
-# package's folder, and is left in a new program that has added the package.
-set -eu
-
-package=$PWD
-scratch=$(mktemp -d)
-trap 'rm -rf "$scratch"' EXIT
-stet new "$scratch/app" tool empty
-cd "$scratch/app"
-stet add "$package" local/cheapest
+# For the scripts that release a program with items of its own, which read this in with `.`.
+. test/support/scratch.sh
 
 both_lines='must not panic
 must terminate'
@@ -83,7 +75,5 @@ fn main() {
 }
 END
   printf '\nReleasing with %s\n' "$2"
-  stet release
-  out/main >"$scratch/printed"
-  printf '%s\n' "$answers" | diff -u - "$scratch/printed"
+  expect_output "$answers"
 }
