@@ -188,12 +188,7 @@ pub fn find_counted<Item: Key + Copy + Owned>(
   target: Item,
   measure: Measure,
 ) -> Outcome<Item> fails TooCostly uses nothing {
-  spec asked = CountedProblem {
-    steps: plain_steps(steps),
-    have,
-    measure,
-    amounts: input_amounts(steps),
-  }
+  spec asked = CountedProblem.of(steps, have, measure)
 
   claim if succeeds { asked.is_answer(target, result) }
   claim if fails { asked.costs_at_least(target, cost_limit) }
@@ -233,12 +228,7 @@ pub fn plan<Item: Key + Copy + Owned>(
   order: [Quantity<Item>],
   measure: Measure,
 ) -> OrderOutcome<Item> fails TooCostly uses nothing {
-  spec asked = CountedProblem {
-    steps: plain_steps(steps),
-    have,
-    measure,
-    amounts: input_amounts(steps),
-  }
+  spec asked = CountedProblem.of(steps, have, measure)
 
   // The lines keep a derivation's rules, and are just those that the order needs.
   claim if succeeds and result is :planned(made) {
@@ -314,12 +304,7 @@ pub fn compare<Item: Key + Copy + Owned>(
   target: Item,
   measure: Measure,
 ) -> List<Way<Item>> uses nothing {
-  spec asked = CountedProblem {
-    steps: plain_steps(steps),
-    have,
-    measure,
-    amounts: input_amounts(steps),
-  }
+  spec asked = CountedProblem.of(steps, have, measure)
 
   // Each step has one entry, which is right, and they're in order. The terms are in way_rules.stet.
   claim asked.lists_each_way(target, result)

@@ -103,19 +103,8 @@ fn holds_with_amounts<Item: Key + Copy + Owned>(
   proved require every step in steps { more.has(step) }
   claim result
 
-  spec asked = CountedProblem {
-    steps: plain_steps(steps),
-    have,
-    measure,
-    amounts: input_amounts(steps),
-  }
-
-  spec larger = CountedProblem {
-    steps: plain_steps(more),
-    have,
-    measure,
-    amounts: input_amounts(more),
-  }
+  spec asked = CountedProblem.of(steps, have, measure)
+  spec larger = CountedProblem.of(more, have, measure)
 
   first = cheapest.find_counted(steps, have, target, measure) catch _ {
     proof stays_in_reach(asked, larger, target)
@@ -167,19 +156,8 @@ fn holds_for_orders<Item: Key + Copy + Owned>(
   proved require every step in steps { more.has(step) }
   claim result
 
-  spec asked = CountedProblem {
-    steps: plain_steps(steps),
-    have,
-    measure,
-    amounts: input_amounts(steps),
-  }
-
-  spec larger = CountedProblem {
-    steps: plain_steps(more),
-    have,
-    measure,
-    amounts: input_amounts(more),
-  }
+  spec asked = CountedProblem.of(steps, have, measure)
+  spec larger = CountedProblem.of(more, have, measure)
 
   prove every entry in order {
     if asked.can_make(entry.item) { larger.can_make(entry.item) }
@@ -236,19 +214,8 @@ fn holds_for_ways<Item: Key + Copy + Owned>(
   proved require every step in steps { more.has(step) }
   claim result
 
-  spec asked = CountedProblem {
-    steps: plain_steps(steps),
-    have,
-    measure,
-    amounts: input_amounts(steps),
-  }
-
-  spec larger = CountedProblem {
-    steps: plain_steps(more),
-    have,
-    measure,
-    amounts: input_amounts(more),
-  }
+  spec asked = CountedProblem.of(steps, have, measure)
+  spec larger = CountedProblem.of(more, have, measure)
 
   before = cheapest.compare(steps, have, target, measure)
   after = cheapest.compare(more, have, target, measure)
@@ -313,12 +280,7 @@ fn first_way_wins<Item: Key + Copy + Owned>(
 ) -> Bool {
   claim result
 
-  spec asked = CountedProblem {
-    steps: plain_steps(steps),
-    have,
-    measure,
-    amounts: input_amounts(steps),
-  }
+  spec asked = CountedProblem.of(steps, have, measure)
 
   if have.has(target) { return true }
   outcome = cheapest.find_counted(steps, have, target, measure) catch _ { return true }

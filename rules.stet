@@ -9,7 +9,9 @@ import ./cheapest {
   Step, Way, WayOutcome, amount_limit, cost_limit,
 }
 
-// What a call is given, apart from its target or its order.
+// What a call is given, apart from its target or its order. The amounts are in a list beside the
+// steps, so that one search and one set of terms serve both kinds of step, and `find` can lend its
+// plain steps without copying them.
 pub data CountedProblem<Item: Key + Copy + Owned> {
   steps: [Step<Item>],
   have: [Item],
@@ -17,6 +19,16 @@ pub data CountedProblem<Item: Key + Copy + Owned> {
 
   // For each step, the amount of each of its inputs. Plain steps have none, and need one of each.
   amounts: [List<Amount>],
+}
+
+// The problem that a call with counted steps is asked. Only claims can use this. A problem borrows
+// its lists, so code has to put one together in the function that owns them.
+pub spec fn CountedProblem.of(
+  steps: [CountedStep<Item>],
+  have: [Item],
+  measure: Measure,
+) -> CountedProblem<Item> {
+  CountedProblem { steps: plain_steps(steps), have, measure, amounts: input_amounts(steps) }
 }
 
 pub spec fn CountedProblem.amounts_for(self, step: Int) -> [Amount] { @amounts.get(step) else [] }

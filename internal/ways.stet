@@ -20,12 +20,7 @@ pub fn in_list_order<Item: Key + Copy + Owned>(
   target: Item,
   measure: Measure,
 ) -> List<Way<Item>> {
-  spec asked = CountedProblem {
-    steps: plain_steps(steps),
-    have,
-    measure,
-    amounts: input_amounts(steps),
-  }
+  spec asked = CountedProblem.of(steps, have, measure)
 
   claim asked.lists_each_way(target, result)
   claim every way in result { asked.is_outcome_of(way.step, way.outcome) }
