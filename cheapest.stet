@@ -8,8 +8,8 @@ import ./internal/tally
 import ./internal/trim
 import ./internal/ways
 import ./rules {
-  CountedProblem, Problem, has_just_needed_lines, has_no_repeats, has_no_spare_lines, input_amounts,
-  is_cheapest_first, is_ranked, items_of, lines_of, lists_each_once, plain_steps, total_of,
+  CountedProblem, Problem, has_just_needed_lines, input_amounts, is_ranked, items_of, lines_of,
+  plain_steps, total_of,
 }
 
 // A cost can't be negative, since a loop of steps could then make an item cheaper without end.
@@ -131,48 +131,14 @@ pub fn find<Item: Key + Copy + Owned>(
   target: Item,
   measure: Measure,
 ) -> Outcome<Item> fails TooCostly uses nothing {
-  spec asked = Problem { steps, have, measure }
+  spec asked = Problem { steps, have, measure }.counted()
 
-  // A derivation can be followed to the target, and states its true cost. The terms are in
-  // rules.stet and plain_rules.stet.
-  claim if succeeds and result is :made(derivation) {
-    asked.is_derivation(derivation.lines)
-      and asked.is_priced(derivation.lines)
-      and has_no_repeats(derivation.lines)
-      and has_no_spare_lines(derivation.lines)
-      and derivation.lines.last() is some(last)
-      and last.item == target
-      and last.cost == derivation.cost
-      and derivation.cost < cost_limit
-  }
+  // I get the cheapest derivation, or just what's in the target's way. The terms are in rules.stet.
+  claim if succeeds { asked.is_answer(target, result) }
 
-  // No other derivation is cheaper.
-  claim if succeeds and result is :made(derivation) {
-    asked.costs_at_least(target, derivation.cost)
-  }
-
+  // The target is too costly only if every way is, and blocked exactly when there's no way.
   claim if fails { asked.costs_at_least(target, cost_limit) }
-
-  // What's in hand is never made again, and the lines run from cheapest to dearest.
-  claim if succeeds and result is :made(derivation) {
-    asked.makes_nothing_in_hand(derivation.lines) and is_cheapest_first(derivation.lines)
-  }
-
-  // Of the steps that make an item at the same cost, the first is taken. Only a free step can lose.
-  claim if succeeds and result is :made(derivation) { asked.breaks_ties_in_order(derivation.lines) }
-
-  // A target is blocked exactly when it can't be made, and the report has just what's in its way.
   claim (succeeds and result is :blocked(_)) == not asked.can_make(target)
-  claim if succeeds and result is :blocked(found) {
-    (every blocked in found.steps { asked.is_blocked(blocked) })
-      and asked.traces_back(target, found.steps)
-      and asked.has_dead_ends(target, found)
-  }
-
-  // The report repeats nothing, and starts with what's nearest the target.
-  claim if succeeds and result is :blocked(found) {
-    lists_each_once(found) and asked.is_nearest_first(target, found)
-  }
 
   // A program that says `must not panic` or `must terminate` proves that again for its own items.
   claim never panics
@@ -202,6 +168,7 @@ pub fn find_counted<Item: Key + Copy + Owned>(
   )
 }
 
+// Does the work of `find` and `find_counted`, which repeat these claims for their callers to read.
 fn answer<Item: Key + Copy + Owned>(problem: CountedProblem<Item>, target: Item) -> Outcome<Item>
     fails TooCostly {
   claim if succeeds { problem.is_answer(target, result) }

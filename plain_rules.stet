@@ -1,4 +1,4 @@
-// The same terms for plain steps and a single target, as `find` and its importers' claims use them.
+// The problem that `find` is asked, and the terms of rules.stet for plain steps and one target.
 part of rules
 
 // What `find` is given, apart from its target. A new field would break importers' proofs about it.
@@ -7,6 +7,9 @@ pub data Problem<Item: Key + Copy + Owned> { steps: [Step<Item>], have: [Item], 
 pub spec fn Problem.counted(self) -> CountedProblem<Item> {
   CountedProblem { steps: @steps, have: @have, measure: @measure, amounts: [] }
 }
+
+// The package uses none of the terms from here on. They're only for importers' own claims and
+// proofs, which would break if one were removed or renamed.
 
 pub spec fn cost_of_inputs<Item: Owned>(
   measure: Measure,

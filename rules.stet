@@ -324,7 +324,8 @@ pub spec fn CountedProblem.explains(self, targets: [Item], blockage: Blockage<It
     and @is_nearest_first(targets, blockage)
 }
 
-// All that `find` claims of what it returns.
+// What `find` and `find_counted` claim of an answer. It's a cheapest derivation that ends with the
+// target and has no spare line, or else a blockage that explains the target.
 pub spec fn CountedProblem.is_answer(self, target: Item, outcome: Outcome<Item>) -> Bool {
   match outcome {
     :made(derivation) => @are_best(derivation.lines)
