@@ -1,8 +1,11 @@
-// Laws about two calls. This file is only here for its proofs, and users can't import it.
+// Five laws, each about two calls. A law is a function that makes the calls, and is proved to
+// return true. This file is only here for its proofs, and users can't import it.
+//
+// In the laws about adding steps, `more` has all of `steps`, in any order, and may have any others.
 part internal/laws_proof
 
 import ./cheapest {
-  CountedStep, Derivation, Line, Measure, Quantity, Step, Way, WayOutcome, cost_limit,
+  CountedStep, Derivation, Line, Measure, Outcome, Quantity, Step, Way, WayOutcome, cost_limit,
 }
 import ./internal/lemmas
 import ./rules {
@@ -10,34 +13,7 @@ import ./rules {
   items_of, lines_of, plain_steps, total_of,
 }
 
-// A generic function is only proved for the types that it's called with.
-pub fn holds_for_text(
-  steps: [Step<Text>],
-  more: [Step<Text>],
-  have: [Text],
-  target: Text,
-  measure: Measure,
-) -> Bool {
-  proved require every step in steps { more.has(step) }
-  claim result
-
-  adding_steps_never_raises_a_cost(steps, more, have, target, measure)
-}
-
-pub fn holds_for_int(
-  steps: [Step<Int>],
-  more: [Step<Int>],
-  have: [Int],
-  target: Int,
-  measure: Measure,
-) -> Bool {
-  proved require every step in steps { more.has(step) }
-  claim result
-
-  adding_steps_never_raises_a_cost(steps, more, have, target, measure)
-}
-
-// `more` has all of `steps`, in any order, and may have any others.
+// Adding steps never raises the cost that `find` gives, or puts the target out of reach.
 fn adding_steps_never_raises_a_cost<Item: Key + Copy + Owned>(
   steps: [Step<Item>],
   more: [Step<Item>],
@@ -51,51 +27,14 @@ fn adding_steps_never_raises_a_cost<Item: Key + Copy + Owned>(
   spec asked = CountedProblem { steps, have, measure, amounts: [] }
   spec larger = CountedProblem { steps: more, have, measure, amounts: [] }
 
-  first = cheapest.find(steps, have, target, measure) catch _ {
-    // A target that's too costly has no cost to raise, but it has to stay within reach.
-    proof stays_in_reach(asked, larger, target)
-    outcome = cheapest.find(more, have, target, measure) catch _ { return true }
-    return outcome is :made(_)
-  }
-
-  :made(before) = first else return true
-
-  // The old derivation still works, so it's among those that the second answer has to match.
-  proof carries_over(asked, larger, before.lines)
-
-  second = cheapest.find(more, have, target, measure) catch _ { return false }
-
-  :made(after) = second else return false
-  after.cost <= before.cost
+  before: Outcome<Item>? = cheapest.find(steps, have, target, measure) catch _ { none }
+  after: Outcome<Item>? = cheapest.find(more, have, target, measure) catch _ { none }
+  proof answer_carries_over(asked, larger, target, before, after)
+  is_no_worse_answer(after, before)
 }
 
-pub fn holds_with_amounts_for_text(
-  steps: [CountedStep<Text>],
-  more: [CountedStep<Text>],
-  have: [Text],
-  target: Text,
-  measure: Measure,
-) -> Bool {
-  proved require every step in steps { more.has(step) }
-  claim result
-
-  holds_with_amounts(steps, more, have, target, measure)
-}
-
-pub fn holds_with_amounts_for_int(
-  steps: [CountedStep<Int>],
-  more: [CountedStep<Int>],
-  have: [Int],
-  target: Int,
-  measure: Measure,
-) -> Bool {
-  proved require every step in steps { more.has(step) }
-  claim result
-
-  holds_with_amounts(steps, more, have, target, measure)
-}
-
-fn holds_with_amounts<Item: Key + Copy + Owned>(
+// The same holds for `find_counted`. It's a law of its own, since a law has to make the real call.
+fn adding_counted_steps_never_raises_a_cost<Item: Key + Copy + Owned>(
   steps: [CountedStep<Item>],
   more: [CountedStep<Item>],
   have: [Item],
@@ -108,47 +47,27 @@ fn holds_with_amounts<Item: Key + Copy + Owned>(
   spec asked = CountedProblem.of(steps, have, measure)
   spec larger = CountedProblem.of(more, have, measure)
 
-  first = cheapest.find_counted(steps, have, target, measure) catch _ {
-    proof stays_in_reach(asked, larger, target)
-    outcome = cheapest.find_counted(more, have, target, measure) catch _ { return true }
-    return outcome is :made(_)
+  before: Outcome<Item>? = cheapest.find_counted(steps, have, target, measure) catch _ { none }
+  after: Outcome<Item>? = cheapest.find_counted(more, have, target, measure) catch _ { none }
+  proof answer_carries_over(asked, larger, target, before, after)
+  is_no_worse_answer(after, before)
+}
+
+// An answer is none if the target is too costly. That has no cost to raise, but has to stay in
+// reach.
+fn is_no_worse_answer<Item: Key + Copy + Owned>(
+  after: Outcome<Item>?,
+  before: Outcome<Item>?,
+) -> Bool {
+  match before {
+    some(:made(first)) => after is some(:made(second)) and second.cost <= first.cost
+    none => after is not some(:blocked(_))
+    some(:blocked(_)) => true
   }
-
-  :made(before) = first else return true
-  proof carries_over(asked, larger, before.lines)
-  second = cheapest.find_counted(more, have, target, measure) catch _ { return false }
-
-  :made(after) = second else return false
-  after.cost <= before.cost
 }
 
-pub fn holds_for_orders_of_text(
-  steps: [CountedStep<Text>],
-  more: [CountedStep<Text>],
-  have: [Text],
-  order: [Quantity<Text>],
-  measure: Measure,
-) -> Bool {
-  proved require every step in steps { more.has(step) }
-  claim result
-
-  holds_for_orders(steps, more, have, order, measure)
-}
-
-pub fn holds_for_orders_of_int(
-  steps: [CountedStep<Int>],
-  more: [CountedStep<Int>],
-  have: [Int],
-  order: [Quantity<Int>],
-  measure: Measure,
-) -> Bool {
-  proved require every step in steps { more.has(step) }
-  claim result
-
-  holds_for_orders(steps, more, have, order, measure)
-}
-
-fn holds_for_orders<Item: Key + Copy + Owned>(
+// Adding steps never raises an order's total, or puts the order out of reach.
+fn adding_steps_never_raises_a_total<Item: Key + Copy + Owned>(
   steps: [CountedStep<Item>],
   more: [CountedStep<Item>],
   have: [Item],
@@ -180,33 +99,8 @@ fn holds_for_orders<Item: Key + Copy + Owned>(
   after.cost <= before.cost
 }
 
-pub fn holds_for_ways_of_text(
-  steps: [CountedStep<Text>],
-  more: [CountedStep<Text>],
-  have: [Text],
-  target: Text,
-  measure: Measure,
-) -> Bool {
-  proved require every step in steps { more.has(step) }
-  claim result
-
-  holds_for_ways(steps, more, have, target, measure)
-}
-
-pub fn holds_for_ways_of_int(
-  steps: [CountedStep<Int>],
-  more: [CountedStep<Int>],
-  have: [Int],
-  target: Int,
-  measure: Measure,
-) -> Bool {
-  proved require every step in steps { more.has(step) }
-  claim result
-
-  holds_for_ways(steps, more, have, target, measure)
-}
-
-fn holds_for_ways<Item: Key + Copy + Owned>(
+// Adding steps never removes an entry from a comparison, raises its cost or makes it unusable.
+fn adding_steps_never_worsens_a_way<Item: Key + Copy + Owned>(
   steps: [CountedStep<Item>],
   more: [CountedStep<Item>],
   have: [Item],
@@ -227,11 +121,11 @@ fn holds_for_ways<Item: Key + Copy + Owned>(
     prove more[to] == steps[way.step]
     prove any other in after { other.step == to }
     prove every other in after {
-      if other.step == to { is_no_worse(other.outcome, way.outcome) }
+      if other.step == to { is_no_worse_way(other.outcome, way.outcome) }
     }
 
     if not after.any(
-      other => more[other.step] == steps[way.step] and is_no_worse(other.outcome, way.outcome)
+      other => more[other.step] == steps[way.step] and is_no_worse_way(other.outcome, way.outcome)
     ) {
       return false
     }
@@ -240,7 +134,7 @@ fn holds_for_ways<Item: Key + Copy + Owned>(
   true
 }
 
-fn is_no_worse<Item: Key + Copy + Owned>(
+fn is_no_worse_way<Item: Key + Copy + Owned>(
   after: WayOutcome<Item>,
   before: WayOutcome<Item>,
 ) -> Bool {
@@ -251,30 +145,8 @@ fn is_no_worse<Item: Key + Copy + Owned>(
   }
 }
 
-pub fn first_way_wins_for_text(
-  steps: [CountedStep<Text>],
-  have: [Text],
-  target: Text,
-  measure: Measure,
-) -> Bool {
-  claim result
-
-  first_way_wins(steps, have, target, measure)
-}
-
-pub fn first_way_wins_for_int(
-  steps: [CountedStep<Int>],
-  have: [Int],
-  target: Int,
-  measure: Measure,
-) -> Bool {
-  claim result
-
-  first_way_wins(steps, have, target, measure)
-}
-
 // If the target isn't in hand and has a cost, a comparison's first entry has that cost.
-fn first_way_wins<Item: Key + Copy + Owned>(
+fn first_way_has_the_least_cost<Item: Key + Copy + Owned>(
   steps: [CountedStep<Item>],
   have: [Item],
   target: Item,
@@ -290,4 +162,34 @@ fn first_way_wins<Item: Key + Copy + Owned>(
   ways = cheapest.compare(steps, have, target, measure)
   proof is_first_at_best(asked, target, best, ways)
   ways.first() is some(first) and first.outcome is :made(made) and made.cost == best.cost
+}
+
+// A generic function is only proved for the types that it's called with. So the rest of this file
+// calls each law, and with it each of the package's calls, on any arguments of Text and of Int.
+pub data Arguments<Item: Key + Copy + Owned> {
+  steps: [Step<Item>],
+  more: [Step<Item>],
+  counted: [CountedStep<Item>],
+  more_counted: [CountedStep<Item>],
+  have: [Item],
+  target: Item,
+  order: [Quantity<Item>],
+  measure: Measure,
+} where steps.all(step => more.has(step)) and counted.all(step => more_counted.has(step))
+
+pub fn laws_hold_for_text_and_int(texts: Arguments<Text>, ints: Arguments<Int>) -> Bool {
+  claim result
+
+  laws_hold(texts) and laws_hold(ints)
+}
+
+fn laws_hold<Item: Key + Copy + Owned>(arguments: Arguments<Item>) -> Bool {
+  claim result
+
+  Arguments { steps, more, counted, more_counted, have, target, order, measure } = arguments
+  adding_steps_never_raises_a_cost(steps, more, have, target, measure)
+    and adding_counted_steps_never_raises_a_cost(counted, more_counted, have, target, measure)
+    and adding_steps_never_raises_a_total(counted, more_counted, have, order, measure)
+    and adding_steps_never_worsens_a_way(counted, more_counted, have, target, measure)
+    and first_way_has_the_least_cost(counted, have, target, measure)
 }

@@ -98,6 +98,34 @@ proof fn stays_in_reach<Item: Key + Copy + Owned>(
   }
 }
 
+// Says what `find` and `find_counted` claim, of an answer that's none if the call failed.
+spec fn is_right_answer<Item: Key + Copy + Owned>(
+  problem: CountedProblem<Item>,
+  target: Item,
+  answer: Outcome<Item>?,
+) -> Bool {
+  (answer is some(:blocked(_))) == not problem.can_make(target) and match answer {
+    some(outcome) => problem.is_answer(target, outcome)
+    none => problem.costs_at_least(target, cost_limit)
+  }
+}
+
+// The old derivation still works, so it's among those that the new answer has to match.
+proof fn answer_carries_over<Item: Key + Copy + Owned>(
+  problem: CountedProblem<Item>,
+  larger: CountedProblem<Item>,
+  target: Item,
+  before: Outcome<Item>?,
+  after: Outcome<Item>?,
+) {
+  require is_part_of(problem, larger)
+  require is_right_answer(problem, target, before), is_right_answer(larger, target, after)
+  claim is_no_worse_answer(after, before)
+
+  if problem.can_make(target) { stays_in_reach(problem, larger, target) }
+  if before is some(:made(made)) { carries_over(problem, larger, made.lines) }
+}
+
 // The old plan's lines still fill the order, so their total is one that a new plan has to match.
 proof fn total_carries_over<Item: Key + Copy + Owned>(
   problem: CountedProblem<Item>,
