@@ -1,5 +1,123 @@
-// Why a blockage repeats nothing, and runs nearest the targets first.
+// Why a blockage has just what's in the targets' way, repeats nothing, and runs nearest them first.
 part of blockage
+
+spec fn lists<Item: Owned>(blocked: [BlockedStep<Item>], step: Int) -> Bool {
+  any listed in blocked { listed.step == step }
+}
+
+// Every step that makes one of the first `count` wanted items is listed.
+spec fn lists_makers<Item: Key + Copy + Owned>(
+  steps: [Step<Item>],
+  wanted: Set<Item>,
+  count: Int,
+  blocked: [BlockedStep<Item>],
+) -> Bool {
+  every at in 0..min(count, wanted.size) {
+    every position, step in steps {
+      if step.output == wanted.items()[at].key { lists(blocked, position) }
+    }
+  }
+}
+
+// The step lacks something, and `missing` has just those of its inputs that aren't settled.
+spec fn lacks<Item: Key + Copy + Owned>(
+  steps: [Step<Item>],
+  settled: Map<Item, Size>,
+  blocked: BlockedStep<Item>,
+) -> Bool {
+  step = steps.get(blocked.step) else return false
+  blocked.missing.size > 0 and every item: Item {
+    blocked.missing.has(item) == (step.inputs.has(item) and not settled.has(item))
+  }
+}
+
+// All that has been found so far is really in the targets' way.
+spec fn is_trail<Item: Key + Copy + Owned>(
+  problem: CountedProblem<Item>,
+  targets: [Item],
+  settled: Map<Item, Size>,
+  wanted: Set<Item>,
+  blocked: [BlockedStep<Item>],
+) -> Bool {
+  (every item: Item {
+    wanted.has(item) == is_wanted_for(item, targets, blocked, blocked.size)
+  })
+    and (every item: Item { not (wanted.has(item) and settled.has(item)) })
+    and (every listed in blocked { lacks(problem.steps, settled, listed) })
+    and every at in 0..blocked.size {
+      problem.steps.get(blocked[at].step) is some(step)
+        and is_wanted_for(step.output, targets, blocked, at)
+    }
+}
+
+proof fn trail_grows<Item: Key + Copy + Owned>(
+  problem: CountedProblem<Item>,
+  targets: [Item],
+  settled: Map<Item, Size>,
+  before: Set<Item>,
+  after: Set<Item>,
+  blocked: [BlockedStep<Item>],
+  next: BlockedStep<Item>,
+) {
+  require is_trail(problem, targets, settled, before, blocked), lacks(problem.steps, settled, next)
+  require before.has(problem.steps[next.step].output)
+  require every item: Item {
+    after.has(item) == (before.has(item) or next.missing.has(item))
+  }
+
+  claim is_trail(problem, targets, settled, after, blocked + [next])
+}
+
+proof fn trail_is_complete<Item: Key + Copy + Owned>(
+  problem: CountedProblem<Item>,
+  targets: [Item],
+  settled: Map<Item, Size>,
+  wanted: Set<Item>,
+  blocked: [BlockedStep<Item>],
+) {
+  require is_trail(problem, targets, settled, wanted, blocked),
+    lists_makers(problem.steps, wanted, wanted.size, blocked)
+  claim problem.traces_back(targets, blocked)
+
+  prove every position, step in problem.steps {
+    if wanted.has(step.output) { lists(blocked, position) }
+  }
+}
+
+spec fn is_among_first<Item: Key + Copy + Owned>(
+  wanted: Set<Item>,
+  count: Int,
+  item: Item,
+) -> Bool {
+  any at in 0..min(count, wanted.size) { wanted.items()[at].key == item }
+}
+
+// Counts the steps that aren't for one of the first `count` wanted items.
+spec fn steps_left<Item: Key + Copy + Owned>(
+  steps: [Step<Item>],
+  wanted: Set<Item>,
+  count: Int,
+) -> Int {
+  opaque
+
+  claim result >= 0
+
+  steps.count(step => not is_among_first(wanted, count, step.output))
+}
+
+// More items are only wanted after some steps have been dealt with, so the trail comes to an end.
+proof fn fewer_steps_left<Item: Key + Copy + Owned>(
+  steps: [Step<Item>],
+  before: Set<Item>,
+  after: Set<Item>,
+  done: Int,
+) {
+  require 0 <= done < before.size, before.items().is_prefix_of(after.items())
+  claim steps_left(steps, after, done + 1) <= steps_left(steps, before, done)
+  claim if any step in steps { step.output == before.items()[done].key } {
+    steps_left(steps, after, done + 1) < steps_left(steps, before, done)
+  }
+}
 
 spec fn are_rising(positions: [Size]) -> Bool {
   every at in 0..positions.size {
