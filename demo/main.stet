@@ -16,11 +16,11 @@ const recipes: List<Recipe> = [
   Recipe { action: "bind", needs: ["plank", "bar", "leather"], yields: "shield", minutes: 6 },
 ]
 
-const supplies: List<Text> = ["log", "ore"]
+const in_hand: List<Text> = ["log", "ore"]
 
 fn print_derivation(derivation: Derivation<Text>) {
   for line in derivation.lines {
-    step = line.step else continue  // The item is one of the supplies.
+    step = line.step else continue  // The item is in hand.
     Console.print("  {recipes[step].action} {line.item} ({line.cost} minutes in all)")
   }
 }
@@ -40,7 +40,7 @@ const steps: List<Step<Text>> =
 
 fn plan(title: Str, target: Text, measure: Measure) {
   Console.print(title)
-  match cheapest.find(steps, supplies, target, measure) {
+  match cheapest.find(steps, in_hand, target, measure) {
     :made(derivation) => print_derivation(derivation)
     :blocked(blockage) => print_blockage(blockage)
   }
@@ -48,7 +48,7 @@ fn plan(title: Str, target: Text, measure: Measure) {
 
 fn plan_order(title: Str, order: [Quantity<Text>]) {
   Console.print(title)
-  match cheapest.plan(steps.map(step => step.counted()), supplies, order, :sum) {
+  match cheapest.plan(steps.map(step => step.counted()), in_hand, order, :sum) {
     :planned(made) => for line in made.lines {
       action = if line.step is some(step) { recipes[step].action } else { "take" }
       amount = if line.amount is :exactly(n) { "{n}" } else { "too many to count" }
@@ -60,7 +60,7 @@ fn plan_order(title: Str, order: [Quantity<Text>]) {
 
 fn compare_ways(title: Str, target: Text) {
   Console.print(title)
-  for way in cheapest.compare(steps.map(step => step.counted()), supplies, target, :sum) {
+  for way in cheapest.compare(steps.map(step => step.counted()), in_hand, target, :sum) {
     verdict = match way.outcome {
       :made(derivation) => "{derivation.cost} minutes"
       :too_costly => "too long to count"

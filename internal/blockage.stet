@@ -36,7 +36,7 @@ pub fn explain<Item: Key + Copy + Owned>(
     invariant lists_makers(problem.steps, wanted, done, blocked)
     invariant is_listed_once(problem.steps, wanted, done, [], blocked)
     invariant is_wanted_in_order(targets, wanted, blocked)
-    invariant is_ranked(problem.steps, wanted, done, blocked, ranks)
+    invariant is_sorted_by_output(problem.steps, wanted, done, blocked, ranks)
     decreases (steps_left(problem.steps, wanted, done), wanted.size - done)
 
     spec at_first = wanted
@@ -49,7 +49,7 @@ pub fn explain<Item: Key + Copy + Owned>(
         invariant every earlier in 0..at { lists(blocked, candidates[earlier]) }
         invariant is_listed_once(problem.steps, wanted, done, candidates[..at], blocked)
         invariant is_wanted_in_order(targets, wanted, blocked)
-        invariant is_ranked(problem.steps, wanted, done, blocked, ranks)
+        invariant is_sorted_by_output(problem.steps, wanted, done, blocked, ranks)
 
         missing = missing_among(problem.steps[step].inputs, settled)
         spec before = wanted
@@ -60,7 +60,7 @@ pub fn explain<Item: Key + Copy + Owned>(
         proof trail_grows(problem, targets, settled, before, wanted, blocked, next)
         proof stays_listed_once(problem.steps, before, wanted, done, candidates, at, blocked, next)
         proof stays_wanted_in_order(problem, targets, settled, before, wanted, blocked, next)
-        proof stays_ranked(problem.steps, before, wanted, done, blocked, ranks, next)
+        proof stays_sorted_by_output(problem.steps, before, wanted, done, blocked, ranks, next)
         spec ranks = ranks + [done]
         blocked.push(BlockedStep { step, missing })
       }
@@ -97,12 +97,12 @@ fn steps_by_output<Item: Key + Copy + Owned>(steps: [Step<Item>]) -> Map<Item, L
     result.has(item) == any step in steps { step.output == item }
   }
 
-  claim every _, makers in result { are_rising(makers) }
+  claim every _, makers in result { makers.strictly_sorted((a, b) => a < b) }
 
   var makers = Map<Item, List<Size>>()
   for at, step in steps {
     invariant every _, found in makers {
-      are_rising(found) and every maker in found { maker < at }
+      found.strictly_sorted((a, b) => a < b) and every maker in found { maker < at }
     }
 
     makers.get_or_insert(step.output, []).push(at)

@@ -119,12 +119,6 @@ proof fn fewer_steps_left<Item: Key + Copy + Owned>(
   }
 }
 
-spec fn are_rising(positions: [Size]) -> Bool {
-  every at in 0..positions.size {
-    every earlier in 0..at { positions[earlier] < positions[at] }
-  }
-}
-
 // Nothing is repeated, and each listed step makes one of the first `done` wanted items, or is among
 // those that have been `seen` for the next.
 spec fn is_listed_once<Item: Key + Copy + Owned>(
@@ -154,7 +148,7 @@ proof fn stays_listed_once<Item: Key + Copy + Owned>(
   next: BlockedStep<Item>,
 ) {
   require 0 <= done < before.size, before.items().is_prefix_of(after.items())
-  require 0 <= at < makers.size, are_rising(makers), makers[at] == next.step
+  require 0 <= at < makers.size, makers.strictly_sorted((a, b) => a < b), makers[at] == next.step
   require next.step < steps.size, steps[next.step].output == before.items()[done].key
   require next.missing.all_distinct(item => item)
   require is_listed_once(steps, before, done, makers[..at], blocked)
@@ -231,7 +225,7 @@ proof fn stays_wanted_in_order<Item: Key + Copy + Owned>(
 }
 
 // The blocked steps are in the order of their outputs, whose positions in `wanted` are `ranks`.
-spec fn is_ranked<Item: Key + Copy + Owned>(
+spec fn is_sorted_by_output<Item: Key + Copy + Owned>(
   steps: [Step<Item>],
   wanted: Set<Item>,
   done: Int,
@@ -249,7 +243,7 @@ spec fn is_ranked<Item: Key + Copy + Owned>(
   }
 }
 
-proof fn stays_ranked<Item: Key + Copy + Owned>(
+proof fn stays_sorted_by_output<Item: Key + Copy + Owned>(
   steps: [Step<Item>],
   before: Set<Item>,
   after: Set<Item>,
@@ -260,8 +254,8 @@ proof fn stays_ranked<Item: Key + Copy + Owned>(
 ) {
   require 0 <= done < before.size, before.items().is_prefix_of(after.items())
   require next.step < steps.size, steps[next.step].output == before.items()[done].key
-  require is_ranked(steps, before, done, blocked, ranks)
-  claim is_ranked(steps, after, done, blocked + [next], ranks + [done])
+  require is_sorted_by_output(steps, before, done, blocked, ranks)
+  claim is_sorted_by_output(steps, after, done, blocked + [next], ranks + [done])
 }
 
 // What a blocked step lacks is at most one step farther from the targets than its output.
@@ -298,7 +292,7 @@ proof fn earlier_is_within<Item: Key + Copy + Owned>(
   at: Int,
 ) {
   require is_wanted_in_order(targets, wanted, blocked)
-  require is_ranked(problem.steps, wanted, done, blocked, ranks)
+  require is_sorted_by_output(problem.steps, wanted, done, blocked, ranks)
   require 0 <= earlier <= at < wanted.size
   require problem.is_within(targets, blocked, distance, wanted.items()[at].key)
   claim problem.is_within(targets, blocked, distance, wanted.items()[earlier].key)
@@ -366,7 +360,7 @@ proof fn is_breadth_first<Item: Key + Copy + Owned>(
   ranks: [Int],
 ) {
   require is_wanted_in_order(targets, wanted, blocked)
-  require is_ranked(problem.steps, wanted, done, blocked, ranks)
+  require is_sorted_by_output(problem.steps, wanted, done, blocked, ranks)
   claim every at in 0..wanted.size {
     every earlier in 0..at + 1 {
       problem.is_as_near(targets, blocked, wanted.items()[earlier].key, wanted.items()[at].key)

@@ -78,7 +78,7 @@ fn needed_positions<Item: Key + Copy + Owned>(
     invariant needed.strictly_sorted((a, b) => a > b)
     invariant every from in 0..lines.size {
       (pending.flags[from] or needed.any(found => found == from))
-        == is_wanted(lines, roots, needed, from)
+        == is_root_or_source(lines, roots, needed, from)
     }
 
     decreases limit

@@ -10,7 +10,7 @@ pub spec fn are_all_used<Item: Key + Copy + Owned>(lines: [Line<Item>], roots: [
 }
 
 // The line at `at` is a root, or supplies one of the `users`.
-spec fn is_wanted<Item: Key + Copy + Owned>(
+spec fn is_root_or_source<Item: Key + Copy + Owned>(
   lines: [Line<Item>],
   roots: [Size],
   users: [Size],
@@ -30,7 +30,7 @@ spec fn are_needed<Item: Key + Copy + Owned>(
   positions.strictly_sorted((a, b) => a < b)
     and (every position in positions { position < lines.size })
     and every at in 0..lines.size {
-      positions.any(position => position == at) == is_wanted(lines, roots, positions, at)
+      positions.any(position => position == at) == is_root_or_source(lines, roots, positions, at)
     }
 }
 
@@ -84,7 +84,7 @@ proof fn are_copies<Item: Key + Copy + Owned>(
       moved_to[source] < to and origins[moved_to[source]] == source
     }
   } by {
-    prove is_wanted(lines, roots, origins, source)
+    prove is_root_or_source(lines, roots, origins, source)
   }
 
   prove every to in 0..kept.size {
@@ -92,7 +92,7 @@ proof fn are_copies<Item: Key + Copy + Owned>(
       or any later in to + 1..kept.size { kept[later].sources.any(source => source == to) }
   } by {
     // Unless it's a root, the line is only needed because a later one that's needed uses it.
-    prove is_wanted(lines, roots, origins, origins[to])
+    prove is_root_or_source(lines, roots, origins, origins[to])
   }
 }
 

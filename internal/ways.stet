@@ -28,9 +28,9 @@ pub fn in_list_order<Item: Key + Copy + Owned>(
 
   makers = steps_that_make(steps, target)
   others = disable_makers(plain_steps(steps), target)
-  supplies = have.filter(item => item != target)
+  in_hand = have.filter(item => item != target)
   amounts = input_amounts(steps)
-  without = CountedProblem { steps: others, have: supplies, measure, amounts }
+  without = CountedProblem { steps: others, have: in_hand, measure, amounts }
   inputs = makers.flat_map(step => steps[step].inputs.map(input => input.item))
   found = search.run(without, inputs)
 
