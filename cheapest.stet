@@ -181,8 +181,7 @@ fn answer<Item: Key + Copy + Owned>(problem: CountedProblem<Item>, target: Item)
 
   cost = found.lines[position].cost
   if cost == cost_limit { fail TooCostly {} }
-  var workspace = trim.Workspace(found.lines.size)
-  lines = trim.needed_lines(found.lines, [position], edit workspace).lines
+  lines = trim.needed_lines(found.lines, [position]).lines
   proof trim.is_still_derivation(problem, found.lines, lines)
   :made(Derivation { cost, lines })
 }
@@ -242,8 +241,7 @@ pub fn plan<Item: Key + Copy + Owned>(
   }
 
   positions = targets.map(target => found.positions[target])
-  var workspace = trim.Workspace(found.lines.size)
-  needed = trim.needed_lines(found.lines, positions, edit workspace)
+  needed = trim.needed_lines(found.lines, positions)
   proof trim.is_still_derivation(problem, found.lines, needed.lines)
   prove positions.map(root => found.lines[root].item) == items_of(order)
   prove search.are_cheapest(problem, needed.lines)

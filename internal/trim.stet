@@ -9,8 +9,18 @@ import ./pending { Pending }
 // `roots` has the new position of each line that was asked for.
 pub data Trimmed<Item: Owned> { lines: List<Line<Item>>, roots: List<Size> }
 
-// The room that `needed_lines` works in. Calls can share one, so that none takes time for the lines
-// that it doesn't need.
+// Returns the lines at `roots` and those that they're made from, in the same order. Its callers'
+// proofs read through it, to the claims on `needed_lines_in`.
+pub fn needed_lines<Item: Key + Copy + Owned>(lines: [Line<Item>], roots: [Size]) -> Trimmed<Item> {
+  proved require every root in roots { root < lines.size }
+  proved require refers_back(lines)
+
+  var workspace = Workspace(lines.size)
+  needed_lines_in(lines, roots, edit workspace)
+}
+
+// The room that trimming takes. A comparison's entries share one, so that none takes time for the
+// lines that it doesn't need.
 pub type Workspace { pending: Pending, moved_to: List<Size> }
 
 pub fn Workspace.new(size: Size) -> Workspace {
@@ -23,8 +33,8 @@ pub spec fn Workspace.is_ready_for(self, size: Int) -> Bool {
   @pending.flags.size == size and @pending.is_below(0) and @moved_to.size == size
 }
 
-// Returns the lines at `roots` and those that they're made from, in the same order.
-pub fn needed_lines<Item: Key + Copy + Owned>(
+// Does what `needed_lines` does, and leaves the workspace ready for another call.
+pub fn needed_lines_in<Item: Key + Copy + Owned>(
   lines: [Line<Item>],
   roots: [Size],
   edit workspace: Workspace,

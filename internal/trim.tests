@@ -8,12 +8,13 @@ test "the lines that any root needs are kept, and the roots are renumbered" {
   ]
 
   var workspace = Workspace(lines.size)
-  kept = needed_lines(lines, [3, 2, 3], edit workspace)
+  kept = needed_lines_in(lines, [3, 2, 3], edit workspace)
   expect kept.lines.map(line => "{line.item}{line.sources}").join(" ") == "ore[] coal[] bar[0]"
   expect kept.roots == [2, 1, 2]
+  expect needed_lines(lines, [3, 2, 3]) == kept
 
   // The first call leaves nothing behind that the second would notice.
-  kept_next = needed_lines(lines, [4], edit workspace)
+  kept_next = needed_lines_in(lines, [4], edit workspace)
   expect kept_next.lines.map(line => "{line.item}{line.sources}").join(" ")
     == "sand[] coal[] glass[0, 1]"
   expect kept_next.roots == [2]

@@ -117,7 +117,7 @@ fn finish_with<Item: Key + Copy + Owned>(
 
   if cost == cost_limit { return :too_costly }
 
-  needed = trim.needed_lines(found.lines, sources, edit workspace)
+  needed = trim.needed_lines_in(found.lines, sources, edit workspace)
   proof trim.is_still_derivation(without, found.lines, needed.lines)
   proof lemmas.cheaper_inputs(
     without.measure, needed.lines, needed.roots, found.lines, sources, amounts,
