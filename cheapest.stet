@@ -3,14 +3,11 @@
 pub module
 
 import ./internal/blockage
+import ./internal/orders
 import ./internal/search
-import ./internal/tally
 import ./internal/trim
 import ./internal/ways
-import ./rules {
-  CountedProblem, Problem, has_just_needed_lines, input_amounts, is_ranked, items_of, lines_of,
-  plain_steps, total_of,
-}
+import ./rules { CountedProblem, Problem, input_amounts, is_ranked, plain_steps }
 
 // A cost can't be negative, since a loop of steps could then make an item cheaper without end.
 pub type Cost = Int where it >= 0
@@ -196,67 +193,23 @@ pub fn plan<Item: Key + Copy + Owned>(
 ) -> OrderOutcome<Item> fails TooCostly uses nothing {
   spec asked = CountedProblem.of(steps, have, measure)
 
-  // The lines keep a derivation's rules, and are just those that the order needs.
-  claim if succeeds and result is :planned(made) {
-    asked.are_best(lines_of(made)) and has_just_needed_lines(lines_of(made), items_of(order))
-  }
+  // I get the cheapest plan, which I can carry out, or just what's in the order's way. The terms
+  // are in order_rules.stet.
+  claim if succeeds { asked.is_order_answer(order, result) }
 
-  // The amounts and the total are exact. The terms are in order_rules.stet.
-  claim if succeeds and result is :planned(made) { asked.is_counted(order, made) }
-  claim if succeeds and result is :planned(made) {
-    made.cost == total_of(measure, lines_of(made), order) and made.cost < cost_limit
-  }
-
-  // If I carry the plan out, I never run short, I'm left with my order, and I pay the total.
-  claim if succeeds and result is :planned(made) { asked.balances(order, lines_of(made)) }
-  claim if succeeds and result is :planned(made) and measure is :sum {
-    asked.spending(order, lines_of(made), made.lines.size) == made.cost
-  }
-
-  // No other way is cheaper.
-  claim if succeeds and result is :planned(made) { asked.totals_at_least(order, made.cost) }
+  // The order is too costly only if every way is, and blocked exactly when some of it can't be
+  // made.
   claim if fails { asked.totals_at_least(order, cost_limit) }
-
-  // An order is blocked exactly when some of it can't be made.
   claim (succeeds and result is :blocked(_))
     == any entry in order { not asked.can_make(entry.item) }
-  claim if succeeds and result is :blocked(blocked) {
-    asked.lists_impossible(order, blocked.items) and asked.explains(blocked.items, blocked.blockage)
-  }
 
   claim never panics
   claim terminates
 
-  plain = plain_steps(steps)
-  amounts = input_amounts(steps)
-  problem = CountedProblem { steps: plain, have, measure, amounts }
-  targets = order.map(entry => entry.item)
-  found = search.run(problem, targets)
-  items = blockage.missing_among(targets, found.positions)
-  if not items.is_empty() {
-    return :blocked(BlockedOrder {
-      items,
-      blockage: blockage.explain(problem, items, found.positions),
-    })
-  }
-
-  positions = targets.map(target => found.positions[target])
-  needed = trim.needed_lines(found.lines, positions)
-  proof trim.is_still_derivation(problem, found.lines, needed.lines)
-  prove positions.map(root => found.lines[root].item) == items_of(order)
-  prove search.are_cheapest(problem, needed.lines)
-
-  // An order is priced as a free step would be, with the ordered items as its inputs.
-  cost = search.price(0, needed.roots, order.map(entry => entry.amount), needed.lines, measure)
-  proof tally.total_is_least(problem, order, needed.roots, needed.lines, cost)
-  if cost == cost_limit { fail TooCostly {} }
-  proof tally.is_within_total(problem, order, needed.roots, needed.lines)
-  prove problem.are_best(needed.lines)
-  proof tally.is_balanced(problem, order, needed.lines)
-  proof tally.spends_the_total(problem, order, needed.roots, needed.lines)
-  made = Plan { cost, lines: tally.with_amounts(problem, order, needed.roots, needed.lines) }
-  prove lines_of(made) == needed.lines
-  :planned(made)
+  orders.fill(
+    CountedProblem { steps: plain_steps(steps), have, measure, amounts: input_amounts(steps) },
+    order,
+  )
 }
 
 // Returns an entry for each step that makes the target, with the cheapest derivation that ends with

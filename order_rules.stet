@@ -179,3 +179,34 @@ pub spec fn is_in_sequence<Item: Key + Copy + Owned>(items: [Item], listed: [Ite
     }
   }
 }
+
+// The plan is the cheapest way to fill the order, and all that it says is true.
+pub spec fn CountedProblem.is_plan(self, order: [Quantity<Item>], plan: Plan<Item>) -> Bool {
+  lines = lines_of(plan)
+
+  // The lines keep a derivation's rules, and are just those that the order needs.
+  @are_best(lines)
+    and has_just_needed_lines(lines, items_of(order))
+    // The amounts and the total are exact.
+    and @is_counted(order, plan)
+    and plan.cost == total_of(@measure, lines, order)
+    and plan.cost < cost_limit
+    // If I carry the plan out, I never run short, I'm left with my order, and I pay the total.
+    and @balances(order, lines)
+    and (@measure is :max or @spending(order, lines, plan.lines.size) == plan.cost)
+    // No other way is cheaper.
+    and @totals_at_least(order, plan.cost)
+}
+
+// What `plan` claims of an answer.
+pub spec fn CountedProblem.is_order_answer(
+  self,
+  order: [Quantity<Item>],
+  outcome: OrderOutcome<Item>,
+) -> Bool {
+  match outcome {
+    :planned(plan) => @is_plan(order, plan)
+    :blocked(blocked) =>
+      @lists_impossible(order, blocked.items) and @explains(blocked.items, blocked.blockage)
+  }
+}

@@ -5,8 +5,8 @@ pub module
 part order_rules, plain_rules, way_rules
 
 import ./cheapest {
-  Amount, Blockage, BlockedStep, CountedStep, Derivation, Line, Measure, Outcome, Plan, Quantity,
-  Step, Way, WayOutcome, amount_limit, cost_limit,
+  Amount, Blockage, BlockedStep, CountedStep, Derivation, Line, Measure, OrderOutcome, Outcome,
+  Plan, Quantity, Step, Way, WayOutcome, amount_limit, cost_limit,
 }
 
 // What a call is given, apart from its target or its order. The amounts are in a list beside the
