@@ -232,6 +232,8 @@ pub fn compare<Item: Key + Copy + Owned>(
   claim terminates
 
   var entries = ways.in_list_order(steps, have, target, measure)
+
+  // The sort is stable, so entries that tie stay in the list's order, as do all the marked ones.
   entries.sort_by_int(way => if way.outcome is :made(made) { made.cost } else { cost_limit })
   entries
 }

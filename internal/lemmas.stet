@@ -46,6 +46,29 @@ pub proof fn cheaper_inputs<Item: Key + Copy + Owned>(
   }
 }
 
+// If each input costs the same, then so do all of them together, since neither side is dearer.
+pub proof fn equally_costly_inputs<Item: Key + Copy + Owned>(
+  measure: Measure,
+  lines: [Line<Item>],
+  sources: [Size],
+  others: [Line<Item>],
+  other_sources: [Size],
+  amounts: [Amount],
+) {
+  require sources.size == other_sources.size
+  require every i in 0..sources.size {
+    sources[i] < lines.size
+      and other_sources[i] < others.size
+      and lines[sources[i]].cost == others[other_sources[i]].cost
+  }
+
+  claim cost_of_amounts(measure, lines, sources, amounts)
+    == cost_of_amounts(measure, others, other_sources, amounts)
+
+  cheaper_inputs(measure, lines, sources, others, other_sources, amounts)
+  cheaper_inputs(measure, others, other_sources, lines, sources, amounts)
+}
+
 pub proof fn costs_at_least_each_input<Item: Key + Copy + Owned>(
   measure: Measure,
   lines: [Line<Item>],

@@ -80,8 +80,7 @@ fn disable_makers<Item: Key + Copy + Owned>(
   steps
 }
 
-// Adds the step's line to those that its inputs need. `position` is the step's, in the caller's
-// list.
+// Gives one step its derivation or its mark. `position` is the step's, in the caller's list.
 fn finish_with<Item: Key + Copy + Owned>(
   step: CountedStep<Item>,
   position: Size,
@@ -90,8 +89,9 @@ fn finish_with<Item: Key + Copy + Owned>(
   edit workspace: trim.Workspace,
   asked: ProofOnly<CountedProblem<Item>>,
 ) -> WayOutcome<Item> {
-  // These can't be a `proved require` (README.md, "Changing the package").
-  spec is_best = is_step_at(asked, step, position)
+  // The search ran without the step's output, and found each input that can be made, at its least
+  // cost. This can't be a `proved require` (README.md, "Changing the package").
+  spec has_cheapest_inputs = is_step_at(asked, step, position)
     and is_without(asked, without, step.output)
     and search.are_cheapest(without, found.lines)
     and every input in step.inputs {
@@ -102,38 +102,67 @@ fn finish_with<Item: Key + Copy + Owned>(
   proved require without.is_derivation(found.lines), is_priced_to_limit(without, found.lines)
   proved require without.makes_nothing_in_hand(found.lines), is_cheapest_first(found.lines)
   claim workspace.is_ready_for(found.lines.size)
-  claim if is_best { asked.is_outcome_of(position, result) }
+  claim if has_cheapest_inputs { asked.is_outcome_of(position, result) }
 
-  proof if is_best { needs_its_inputs(asked, without, position) }
+  proof if has_cheapest_inputs { needs_its_inputs(asked, without, position) }
   if not step.inputs.all(input => found.positions.has(input.item)) { return :unusable }
 
   sources = step.inputs.map(input => found.positions[input.item])
   amounts = step.inputs.map(input => input.amount)
   cost = search.price(step.cost, sources, amounts, found.lines, without.measure)
   spec untrimmed = Line { item: step.output, cost, step: position, sources }
-  proof if is_best {
+  proof if has_cheapest_inputs {
     is_usable_at_best(asked, without, position, found.lines, untrimmed)
   }
 
   if cost == cost_limit { return :too_costly }
 
-  needed = trim.needed_lines_in(found.lines, sources, edit workspace)
-  proof trim.is_still_derivation(without, found.lines, needed.lines)
-  proof lemmas.cheaper_inputs(
-    without.measure, needed.lines, needed.roots, found.lines, sources, amounts,
-  )
-  proof lemmas.cheaper_inputs(
-    without.measure, found.lines, sources, needed.lines, needed.roots, amounts,
-  )
+  // The output is only copied once it's known to be needed.
+  line = Line { item: step.output, cost, step: position, sources }
+  :made(derivation_ending_with(line, found.lines, edit workspace, asked, proof_only(without)))
+}
+
+// Returns the lines that the line's sources need, and then the line itself.
+fn derivation_ending_with<Item: Key + Copy + Owned>(
+  take line: Line<Item>,
+  lines: [Line<Item>],
+  edit workspace: trim.Workspace,
+  asked: ProofOnly<CountedProblem<Item>>,
+  without: ProofOnly<CountedProblem<Item>>,
+) -> Derivation<Item> {
+  spec step = (old line).step else 0
+
+  // This can't be a `proved require` (README.md, "Changing the package").
+  spec ends_a_way = can_end_a_way(asked, without, step, lines, old line)
+
+  proved require every source in line.sources { source < lines.size }
+  proved require trim.refers_back(lines), workspace.is_ready_for(lines.size)
+  claim workspace.is_ready_for(lines.size), result.cost == old line.cost
+  claim if ends_a_way { asked.is_way(step, result) }
+
+  needed = trim.needed_lines_in(lines, line.sources, edit workspace)
   spec earlier = needed.lines
-  var lines = take needed.lines
-  lines.push(Line { item: step.output, cost, step: position, sources: needed.roots })
-  proof if is_best {
-    completes_a_way(asked, without, position, earlier, lines[earlier.size], Derivation {
-      cost,
+  proof if ends_a_way {
+    trim.is_still_derivation(without, lines, earlier)
+
+    // Renumbering the sources doesn't change what they cost.
+    lemmas.equally_costly_inputs(
+      asked.measure,
       lines,
-    })
+      line.sources,
+      earlier,
+      needed.roots,
+      asked.amounts_for(step),
+    )
   }
 
-  :made(Derivation { cost, lines })
+  cost = line.cost
+  var kept = take needed.lines
+  kept.push(Line { ..line, sources: needed.roots })
+  derivation = Derivation { cost, lines: kept }
+  proof if ends_a_way {
+    completes_a_way(asked, without, step, earlier, derivation.lines[earlier.size], derivation)
+  }
+
+  derivation
 }

@@ -138,6 +138,26 @@ proof fn is_usable_at_best<Item: Key + Copy + Owned>(
   }
 }
 
+// The line takes the step at its true cost, from lines that were settled without its output.
+spec fn can_end_a_way<Item: Key + Copy + Owned>(
+  asked: CountedProblem<Item>,
+  without: CountedProblem<Item>,
+  step: Size,
+  lines: [Line<Item>],
+  line: Line<Item>,
+) -> Bool {
+  is_without(asked, without, line.item)
+    and without.is_derivation(lines)
+    and is_priced_to_limit(without, lines)
+    and without.makes_nothing_in_hand(lines)
+    and has_no_repeats(lines)
+    and is_cheapest_first(lines)
+    and line.step == step
+    and asked.follows(lines + [line], lines.size)
+    and line.cost == asked.true_cost(lines, line)
+    and line.cost < cost_limit
+}
+
 // The lines that a step's inputs need, and then its own, have the form of a derivation.
 proof fn completes_a_way<Item: Key + Copy + Owned>(
   asked: CountedProblem<Item>,
