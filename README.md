@@ -198,6 +198,7 @@ The tests also check thousands of answers, plans and comparisons, with their tie
 ## Changing the package
 An importer's release proves each `proved require` again, for its own type of item, with all that it rests on. The package's own gate doesn't, so run slow/item_types.sh after you change a proof.
 
-So a `proved require` should only have what it takes to end without a panic. Make any other fact the condition of a claim. These in particular get a release refused:
-- `every item: Item`, or a term such as `can_make` that ranges over derivations. They call the item's own check, and a release can't tell that it returns.
-- `has_no_repeats` and `items_of`, which the prover can't follow for some items with a part that has just one value, such as `()`.
+So a `proved require` should only have what it takes to end without a panic, in terms of positions where it can. Make any other fact the condition of a claim, even if every caller meets it. These in particular get a release refused:
+- `every item: Item`, and a term such as `can_make` that ranges over derivations, call the item's own check. A release can't tell that it returns.
+- A release can't tell that ordinary code returns there either. So a `proved require` uses `amounts_for` and never `step_amounts`, and leaves out `Agenda.is_best_first`, which calls `is_better`.
+- The prover can't follow `has_no_repeats` and `items_of` for some items with a part that has just one value, such as `()`.

@@ -204,9 +204,8 @@ fn Agenda.advance(edit self, problem: CountedProblem<Item>, settled: Settled<Ite
   }
 }
 
-// Claims use `amounts_for` in place of this. If a `proved require` reached ordinary code, an
-// importer's release couldn't tell that it returns, and wouldn't use the claims that rule out
-// panics.
+// This repeats `amounts_for`, since a `proved require` has to stay clear of ordinary code
+// (README.md, "Changing the package").
 pub fn step_amounts<Item: Key + Copy + Owned>(
   problem: CountedProblem<Item>,
   step: Size,

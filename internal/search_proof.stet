@@ -25,8 +25,8 @@ spec fn Agenda.is_sound(self, problem: CountedProblem<Item>, lines: [Line<Item>]
     and (every offer in @offers.items() { @is_fair(problem, lines, offer) })
 }
 
-// Keep this out of every `proved require`. An importer's release can't tell that it returns there,
-// and then won't use the package's claims to show that `find` ends and never panics.
+// This calls `is_better`, which is ordinary code, so it can't be part of `is_sound` or of any other
+// `proved require` (README.md, "Changing the package").
 spec fn Agenda.is_best_first(self) -> Bool { is_heap(@offers.items(), is_better) }
 
 proof fn stays_sound<Item: Key + Copy + Owned>(

@@ -30,7 +30,9 @@ pub fn with_amounts<Item: Key + Copy + Owned>(
       and result[at].sources == line.sources
   }
 
-  claim if has_no_repeats(lines) and supplies(lines, roots, items_of(order)) {
+  // Some importers' releases can't prove this condition, so it can't be a `proved require`
+  // (README.md, "Changing the package").
+  claim if has_one_line_per_item(order, roots, lines) {
     every at, line in result {
       match line.amount {
         :exactly(amount) =>
@@ -57,12 +59,12 @@ fn count_lines<Item: Key + Copy + Owned>(
   roots: [Size],
   lines: [Line<Item>],
 ) -> List<Tally> {
-  spec is_by_item = has_no_repeats(lines) and supplies(lines, roots, items_of(order))
-
   proved require problem.is_derivation(lines), are_all_used(lines, roots)
   proved require roots.size == order.size, every root in roots { root < lines.size }
   claim result.size == lines.size and every count in result { count >= 1 }
-  claim if is_by_item {
+
+  // As in `with_amounts`, the condition can't be a `proved require`.
+  claim if has_one_line_per_item(order, roots, lines) {
     every at in 0..lines.size {
       result[at] == min(problem.true_amount(order, lines, at), amount_limit)
     }
@@ -77,7 +79,7 @@ fn count_lines<Item: Key + Copy + Owned>(
       every source in lines[later].sources { counts[source] >= 1 }
     }
 
-    invariant if is_by_item {
+    invariant if has_one_line_per_item(order, roots, lines) {
       every k in 0..lines.size {
         counts[k] == min(problem.demand(order, lines, max(at, k + 1), lines[k].item), amount_limit)
       }
@@ -89,7 +91,7 @@ fn count_lines<Item: Key + Copy + Owned>(
     // The line is ordered, or supplies a later one that has been counted.
     prove runs >= 1
     add_uses(edit counts, lines[at].sources, step_amounts(problem, step), runs)
-    proof if is_by_item {
+    proof if has_one_line_per_item(order, roots, lines) {
       prove every k in 0..lines.size {
         counts[k] == min(problem.demand(order, lines, max(at, k + 1), lines[k].item), amount_limit)
       } by {

@@ -11,6 +11,15 @@ spec fn amount_from(sources: [Size], amounts: [Amount], at: Int) -> Int {
   if last == at { others + (amounts.get(sources.size - 1) else 1) } else { others }
 }
 
+// No item has two lines, and `roots` has the one for each of the order's entries.
+pub spec fn has_one_line_per_item<Item: Key + Copy + Owned>(
+  order: [Quantity<Item>],
+  roots: [Size],
+  lines: [Line<Item>],
+) -> Bool {
+  has_no_repeats(lines) and supplies(lines, roots, items_of(order))
+}
+
 // An item has one line, so counting by line is counting by item.
 proof fn is_same_by_item<Item: Key + Copy + Owned>(
   lines: [Line<Item>],

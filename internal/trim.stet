@@ -45,9 +45,15 @@ pub fn needed_lines_in<Item: Key + Copy + Owned>(
   claim result.roots.size == roots.size
     and every i, root in roots { is_copy(result.lines, result.roots[i], lines, root) }
 
+  // These two say the same, by position and by item. The four calls' claims need the second, but
+  // `with_amounts` needs one in a `proved require`, which has to keep to positions.
   claim are_all_used(result.lines, result.roots)
-  claim if has_no_repeats(lines) { has_no_repeats(result.lines) }
   claim has_just_needed_lines(result.lines, roots.map(root => lines[root].item))
+
+  // Every caller meets this condition, but some importers' releases can't prove that. So it can't
+  // be a `proved require` (README.md, "Changing the package").
+  claim if has_no_repeats(lines) { has_no_repeats(result.lines) }
+
   claim if is_cheapest_first(lines) { is_cheapest_first(result.lines) }
   claim workspace.is_ready_for(lines.size)
 
