@@ -13,10 +13,15 @@ readme_example() {
 readme_says() { grep -o "$1 [^.]*" "$package/README.md" | grep -o '`[^`]*`' | tr -d '`'; }
 
 readme_example >src/main.stet
+test "$(stet run src/main.stet)" = "$(readme_says 'This prints')"
 expect_output "$(readme_says 'This prints')"
 
 readme_example | sed 's/= \["ore"\]$/= []/' >src/main.stet
 expect_output "$(readme_says 'Without the ore, it prints')"
+
+# Items that only wait for each other leave no dead end, and the example still says what's in the way.
+readme_example | sed 's/\["ore", "coal"\]/["blade"]/' >src/main.stet
+expect_output "$(readme_says 'from a blade, it would print')"
 
 # The README says that `find` always ends and never panics, so a program may insist on either.
 for rule in 'must not panic' 'must terminate'; do
