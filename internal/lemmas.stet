@@ -46,7 +46,7 @@ pub proof fn cheaper_inputs<Item: Key + Copy + Owned>(
   }
 }
 
-// If each input costs the same, then so do all of them together, since neither side is dearer.
+// If each input costs the same, then so do all of them together.
 pub proof fn equally_costly_inputs<Item: Key + Copy + Owned>(
   measure: Measure,
   lines: [Line<Item>],
@@ -65,7 +65,10 @@ pub proof fn equally_costly_inputs<Item: Key + Copy + Owned>(
   claim cost_of_amounts(measure, lines, sources, amounts)
     == cost_of_amounts(measure, others, other_sources, amounts)
 
+  // The first lot is no dearer than the second.
   cheaper_inputs(measure, lines, sources, others, other_sources, amounts)
+
+  // And the second is no dearer than the first.
   cheaper_inputs(measure, others, other_sources, lines, sources, amounts)
 }
 

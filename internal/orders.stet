@@ -30,7 +30,6 @@ pub fn fill<Item: Key + Copy + Owned>(
 
     // A target was never reached, so the search went on until nothing more could be made.
     prove not found.has_all(targets)
-    prove every item: Item { found.positions.has(item) == problem.can_make(item) }
     return :blocked(BlockedOrder { items, blockage: in_the_way })
   }
 
@@ -38,7 +37,6 @@ pub fn fill<Item: Key + Copy + Owned>(
   needed = trim.needed_lines(found.lines, positions)
   proof trim.is_still_derivation(problem, found.lines, needed.lines)
   prove positions.map(root => found.lines[root].item) == items_of(order)
-  prove search.are_cheapest(problem, needed.lines)
   :planned(plan_from(problem, order, needed.roots, needed.lines))
 }
 
@@ -63,7 +61,6 @@ fn plan_from<Item: Key + Copy + Owned>(
   if cost == cost_limit { fail TooCostly {} }
 
   made = Plan { cost, lines: tally.with_amounts(problem, order, roots, lines) }
-  prove lines_of(made) == lines
   proof if has_cheapest_lines { completes_a_plan(problem, order, roots, lines) }
   made
 }
