@@ -6,8 +6,8 @@ part ways_proof
 
 import ../cheapest { CountedStep, Derivation, Line, Measure, Step, Way, WayOutcome, cost_limit }
 import ../rules {
-  Candidate, CountedProblem, amounts_of, has_just_needed_lines, has_no_repeats, input_amounts,
-  is_cheapest_first, items_of, plain_steps,
+  Candidate, CountedProblem, amounts_of, has_just_needed_lines, has_no_repeats, has_no_spare_lines,
+  input_amounts, is_cheapest_first, items_of, plain_steps,
 }
 import ./lemmas { is_priced_to_limit }
 import ./search { Settled }

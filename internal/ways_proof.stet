@@ -179,7 +179,22 @@ proof fn completes_a_way<Item: Key + Copy + Owned>(
   has_same_derivations(asked, without, line.item, lines)
   lemmas.one_more_line(asked, lines, line)
 
-  // The dearest of the lines is an input's, so none was cut off at the limit.
+  // Text and Int items get by with fewer of these steps, but some checked items don't.
+  if lines.size > 0 {
+    // The dearest of the lines supplies no other, so it's an input's.
+    prove asked.steps[step].inputs.has(lines[lines.size - 1].item)
+
+    // Its item has no other line, so it's one of the sources.
+    prove line.sources.any(source => source == lines.size - 1)
+  }
+
+  // So no line costs more than the step's, and none was cut off at the limit.
   lemmas.costs_at_least_each_input(asked.measure, lines, line.sources, asked.amounts_for(step))
   prove every earlier in lines { earlier.cost <= line.cost }
+
+  // Each input's line is a source, and every other line already supplied a later one.
+  prove has_no_spare_lines(lines + [line])
+
+  // No earlier line has the output.
+  prove has_no_repeats(lines + [line]) and asked.ends_with(lines + [line], step)
 }
