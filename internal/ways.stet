@@ -158,7 +158,8 @@ fn derivation_ending_with<Item: Key + Copy + Owned>(
 
   cost = line.cost
   var kept = take needed.lines
-  kept.push(Line { ..line, sources: needed.roots })
+  line.sources = needed.roots
+  kept.push(line)
   derivation = Derivation { cost, lines: kept }
   proof if ends_a_way {
     completes_a_way(asked, without, step, earlier, derivation.lines[earlier.size], derivation)
