@@ -9,8 +9,7 @@ import ./cheapest {
 }
 import ./internal/lemmas
 import ./rules {
-  Candidate, CountedProblem, cost_in, has_lines_for, has_no_repeats, input_amounts, is_ranked,
-  items_of, lines_of, plain_steps, total_of,
+  Candidate, CountedProblem, has_lines_for, has_no_repeats, is_ranked, items_of, lines_of, total_of,
 }
 
 // Adding steps never raises the cost that `find` gives, or puts the target out of reach.

@@ -1,5 +1,5 @@
 // Facts about derivations that several proofs use.
-import ../cheapest { Amount, Line, Measure, Step, cost_limit }
+import ../cheapest { Amount, Line, Measure, cost_limit }
 import ../rules { CountedProblem, cost_of_amounts }
 
 // Each line states its true cost, or cost_limit if that's less.

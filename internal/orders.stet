@@ -4,7 +4,7 @@ part orders_proof
 import ../cheapest { BlockedOrder, Line, OrderOutcome, Plan, Quantity, TooCostly, cost_limit }
 import ../rules {
   CountedProblem, amounts_of, cost_of_amounts, has_just_needed_lines, has_no_repeats,
-  is_cheapest_first, items_of, lines_of,
+  is_cheapest_first, items_of,
 }
 import ./blockage
 import ./lemmas { is_priced_to_limit, supplies }

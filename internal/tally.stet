@@ -1,7 +1,7 @@
 // Works out how many of each line's item an order needs.
 part tally_balance, tally_proof
 
-import ../cheapest { Amount, Cost, Line, Measure, PlanLine, Quantity, amount_limit, cost_limit }
+import ../cheapest { Amount, Line, Measure, PlanLine, Quantity, amount_limit, cost_limit }
 import ../rules {
   Candidate, CountedProblem, amount_among, amount_ordered, amounts_of, cost_in, cost_of_amounts,
   has_just_needed_lines, has_lines_for, has_no_repeats, is_cheapest_first, items_of, total_of,

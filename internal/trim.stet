@@ -1,7 +1,7 @@
 // Cuts the lines that a search settled down to those that some items need.
 part trim_proof
 
-import ../cheapest { Line, Measure, Step }
+import ../cheapest { Line }
 import ../rules { CountedProblem, has_just_needed_lines, has_no_repeats, is_cheapest_first }
 import ./lemmas { is_priced_to_limit }
 import ./pending { Pending }
