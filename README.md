@@ -157,7 +157,7 @@ Your program can say `must terminate` and `must not panic`. Under the second, an
 Your program's release repeats some of the package's inner proofs for your type of item, which usually adds ten to twenty seconds the first time. It can take a minute or two if the item has a part with just one value, such as `()`.
 
 ## What's proved
-These rules are proved for Text and Int items, under both measures and for any steps. Other types of item run the same code. To have a rule proved for yours, claim it on a function of your own that makes the call, as test/strict_importer.sh does.
+These rules are proved for Text and Int items, under both measures and for any steps. Other types of item run the same code. To have a rule proved for yours, claim it on a function of your own that makes the call, as test/strict_importer.sh does. The prover may not manage that if the item has a part with just one value.
 
 The claims are on the four calls in cheapest.stet, in terms that rules.stet and the other *_rules.stet files define. The laws about two calls are in proved.stet.
 
